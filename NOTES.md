@@ -1,0 +1,27 @@
+# Notes
+
+## Open questions for the owner
+1. **Where does a plus handicap give strokes back?** SPEC.md's first line says "from the
+   hardest-ranked holes", but its rules say "in reverse index order", which starts at stroke index
+   18, the easiest hole. The program follows the rules, as golf does: 18, then 17, and so on.
+2. **Should a plus handicap give strokes back in a match at all?** The usual custom is that the
+   lowest player plays off zero, so that +2 against 5 is seven strokes at indexes 1 to 7, and nothing
+   is ever returned. SPEC.md asks for returned strokes, so here the 5 receives at indexes 1 to 5 and
+   the +2 gives back at 18 and 17. The difference is still seven. `baseline` in src/matches.stet
+   decides this.
+3. **Is the allowance taken from the rounded course handicap?** Here it is, so that players can check
+   the card by hand. Some associations use the unrounded one, which can move a fourball handicap by a
+   stroke.
+4. **Can players in one match use different tees?** SPEC.md speaks of "the tee" and "the card's stroke
+   index", so the course and tee are picked once for each match, after the players.
+
+## Rules that must always hold
+1. My playing handicap is the one that my index, the tee and the allowance give.
+2. Over the eighteen holes, the strokes between me and any other player add up exactly to the
+   difference in our playing handicaps.
+3. No hole gives me more than one stroke more than any other.
+4. My strokes come in stroke-index order. Only a plus handicap gives strokes back, and in reverse
+   order.
+5. A better player never gets more strokes than I do on any hole.
+6. We never play from a tee unless its stroke indexes use each number from 1 to 18 exactly once.
+7. The program never guesses between two courses or tees that both fit what was typed.
