@@ -1,0 +1,89 @@
+// Works out what each player in a match receives or gives back.
+import ./handicap { Difficulty, Handicap, Index, Percent }
+import ./strokes { StrokeIndexes }
+
+// The allowances are those that the World Handicap System recommends for match play.
+pub table Format | title: Str | player_count: Int | allowance: Percent {
+  singles        | "Singles"  | 2                 | 100
+  fourball       | "Fourball" | 4                 | 90
+}
+
+pub data Player { name: Text, index: Index }
+
+// One player's part of the card. `strokes` has a number for each hole, negative if it's given back.
+pub data Entry {
+  player: Player,
+  course_handicap: Handicap,
+  playing_handicap: Handicap,
+  strokes: List<Int>,
+}
+
+// Returns the handicap that plays without strokes. That's the lowest, unless it's a plus handicap,
+// which has to give strokes back: then it's scratch, or if everyone is plus, the nearest to it.
+fn baseline(handicaps: [Handicap]) -> Handicap {
+  lowest = handicaps.min() else panic("a match has players")
+  highest = handicaps.max() else panic("a match has players")
+  if lowest >= 0 { lowest } else { min(highest, 0) }
+}
+
+// Returns an entry for each player, in the same order.
+pub fn allocate(
+  format: Format,
+  players: [Player],
+  tee: Difficulty,
+  stroke_indexes: StrokeIndexes,
+) -> List<Entry> {
+  require players.size == format.player_count
+
+  claim result.size == players.size
+  claim every at, entry in result {
+    entry.player == players[at]
+      and entry.course_handicap == handicap.course_handicap(players[at].index, tee)
+      and entry.playing_handicap
+        == handicap.playing_handicap(entry.course_handicap, format.allowance)
+      and entry.strokes.size == 18
+  }
+
+  // The strokes between any two players add up to the difference in their playing handicaps.
+  claim every a in result, b in result {
+    a.strokes.sum() - b.strokes.sum() == a.playing_handicap - b.playing_handicap
+  }
+
+  // No hole gets more than one stroke more than another, on a player's row or between two players.
+  claim every entry in result, x in entry.strokes, y in entry.strokes { x - y <= 1 }
+  claim every a in result, b in result, x in 0..18, y in 0..18 {
+    (a.strokes[x] - b.strokes[x]) - (a.strokes[y] - b.strokes[y]) <= 1
+  }
+
+  // A harder hole receives a stroke sooner than an easier one, and gives one back later.
+  claim every entry in result, x in 0..18, y in 0..18 {
+    if stroke_indexes.by_hole[x] < stroke_indexes.by_hole[y] {
+      entry.strokes[x] >= entry.strokes[y]
+    }
+  }
+
+  // Only a plus handicap gives strokes back, and it never receives any.
+  claim every entry in result, on_hole in entry.strokes {
+    if entry.playing_handicap < 0 { on_hole <= 0 } else { on_hole >= 0 }
+  }
+
+  // Without a plus handicap in the match, the lowest player gets no strokes.
+  claim if result.all(entry => entry.playing_handicap >= 0) {
+    result.any(entry => entry.strokes.sum() == 0)
+  }
+
+  // On no hole does a better player get a stroke from a worse one.
+  claim every a in result, b in result, hole in 0..18 {
+    if a.player.index <= b.player.index { a.strokes[hole] <= b.strokes[hole] }
+  }
+
+  course = players.map(player => handicap.course_handicap(player.index, tee))
+  playing = course.map(each => handicap.playing_handicap(each, format.allowance))
+  base = baseline(playing)
+  List.filled_by(players.size, at => Entry {
+    player: players[at],
+    course_handicap: course[at],
+    playing_handicap: playing[at],
+    strokes: stroke_indexes.allocate(playing[at] - base),
+  })
+}
