@@ -1,0 +1,86 @@
+const header = "course,tee,rating,slope,par,stroke indexes\n"
+const indexes = "7 3 15 1 11 17 5 13 9 8 16 2 12 6 18 4 14 10"
+
+fn reasons(text: Str) -> List<Text> {
+  _ = read(text) catch e { return e.reasons }
+  []
+}
+
+fn refusal(row: Str) -> Text { reasons("{header}{row}\n").join("\n") }
+
+test "tees are gathered under their course, in the file's order" {
+  courses = read(
+    header + """
+      Heath,White,72.4,131,72,{indexes}
+      "Moor, Old",Red,70,120,71,{indexes}
+      HEATH, Yellow , 70.1 ,125,72,{indexes}
+      """
+  )
+  expect courses.map(course => course.name) == ["Heath", "Moor, Old"]
+  expect courses[0].tees.map(tee => tee.name) == ["White", "Yellow"]
+  expect courses[0].tees[1].difficulty == Difficulty { rating: 70.1, slope: 125, par: 72 }
+  expect courses[0].tees[1].stroke_indexes.by_hole[..4] == [7, 3, 15, 1]
+}
+
+test "a file as a spreadsheet saves it" {
+  text = "\u{feff}Tee,Course,Par,Slope,Rating,Stroke Indexes,Yards\r\n"
+    + "White,Heath,72,131,72.4,{indexes},6710\r\n,,,,,,\r\n"
+  expect read(text)[0].tees[0].difficulty == Difficulty { rating: 72.4, slope: 131, par: 72 }
+}
+
+test "a tee is refused unless its stroke indexes are 1 to 18, once each" {
+  rule = "line 2: the stroke indexes must use each of 1 to 18 once, but"
+  expect refusal("Heath,White,72.4,131,72,{indexes.replace("15", "7").replace("18", "19")}")
+    == "{rule} they leave out 15, 18"
+  expect refusal("Heath,White,72.4,131,72,{indexes} 1") == "{rule} the row has 19"
+  expect refusal("Heath,White,72.4,131,72,") == "{rule} the row has 0"
+  expect refusal("Heath,White,72.4,131,72,{indexes} x")
+    == "line 2: the stroke indexes must be whole numbers with spaces between"
+}
+
+test "each number is held to its range" {
+  expect refusal("Heath,White,40.0,55,54,{indexes}") == ""
+  expect refusal("Heath,White,110.0,155,108,{indexes}") == ""
+  expect refusal("Heath,White,{each("39.9", "110.1", "72.45", "")},131,72,{indexes}")
+    == "line 2: the rating must be from 40.0 to 110.0, in tenths"
+  expect refusal("Heath,White,72.4,{each("54", "156", "113.5")},72,{indexes}")
+    == "line 2: the slope must be a whole number from 55 to 155"
+  expect refusal("Heath,White,72.4,131,{each("53", "109")},{indexes}")
+    == "line 2: par must be a whole number from 54 to 108"
+}
+
+test "every bad row is reported" {
+  expect reasons(
+    header + """
+      Heath,White,72.4,131,72,{indexes}
+      ,White,72.4,131,72,{indexes}
+      Heath,,72.4,131,72,{indexes}
+      heath,WHITE,70.0,120,72,{indexes}
+      """
+  )
+    == [
+      "line 3: the course needs a printable name",
+      "line 4: the tee needs a printable name",
+      "line 5: Heath already has a tee called WHITE",
+    ]
+}
+
+test "a file that isn't a list of tees" {
+  expect reasons(each("", header)) == ["it has no tees"]
+  expect reasons("course,tee\nHeath,White\n")
+    == ["rating: there's no column with this name, on line 2"]
+  expect refusal("Heath,White,72.4")
+    == "a row has a different number of cells than the header, on line 2"
+}
+
+test "a damaged file is read or refused, without a panic" (position: u8, new_char: Char?) {
+  text = "{header}Heath,White,72.4,131,72,{indexes}\n"
+  at = Int(position) % text.size
+  damaged = if new_char is some(char) { "{text[..at]}{char}{text[at + 1..]}" } else { text[..at] }
+  courses = read(damaged) catch e {
+    expect not e.reasons.is_empty()
+    return
+  }
+
+  expect courses[0].tees[0].stroke_indexes.by_hole.sorted() == List.filled_by(18, hole => hole + 1)
+}
