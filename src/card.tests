@@ -1,0 +1,73 @@
+import random
+import ./handicap { Index }
+import ./strokes { StrokeIndexes }
+
+const odd_out: List<Int> = [7, 3, 15, 1, 11, 17, 5, 13, 9, 8, 16, 2, 12, 6, 18, 4, 14, 10]
+
+fn white(difficulty: Difficulty, by_hole: [Int]) -> Tee {
+  Tee { name: "White", difficulty, stroke_indexes: StrokeIndexes(by_hole) }
+}
+
+test "a singles card with a plus handicap" {
+  tee = white(Difficulty { rating: 72.4, slope: 131, par: 72 }, odd_out)
+  players = [Player { name: "Ann", index: -2.3 }, Player { name: "Seán", index: 17.0 }]
+  expect render(:singles, "Heath", tee, players) == """
+    Singles at Heath, White tee
+    Rating 72.4, slope 131, par 72, allowance 100%
+
+    Player  Index  Course  Playing  Strokes
+    Ann      +2.3      +2       +2  gives back 2
+    Seán     17.0      20       20  receives 20
+
+    ┌──────────────┬────┬────┬────┬────┬────┬────┬────┬────┬────┬─────┐
+    │ Hole         │  1 │  2 │  3 │  4 │  5 │  6 │  7 │  8 │  9 │ Out │
+    ├──────────────┼────┼────┼────┼────┼────┼────┼────┼────┼────┼─────┤
+    │ Stroke index │  7 │  3 │ 15 │  1 │ 11 │ 17 │  5 │ 13 │  9 │     │
+    ├──────────────┼────┼────┼────┼────┼────┼────┼────┼────┼────┼─────┤
+    │ Ann          │    │    │    │    │    │  + │    │    │    │  +1 │
+    ├──────────────┼────┼────┼────┼────┼────┼────┼────┼────┼────┼─────┤
+    │ Seán         │  • │  • │  • │ •• │  • │  • │  • │  • │  • │  10 │
+    └──────────────┴────┴────┴────┴────┴────┴────┴────┴────┴────┴─────┘
+
+    ┌──────────────┬────┬────┬────┬────┬────┬────┬────┬────┬────┬─────┐
+    │ Hole         │ 10 │ 11 │ 12 │ 13 │ 14 │ 15 │ 16 │ 17 │ 18 │  In │
+    ├──────────────┼────┼────┼────┼────┼────┼────┼────┼────┼────┼─────┤
+    │ Stroke index │  8 │ 16 │  2 │ 12 │  6 │ 18 │  4 │ 14 │ 10 │     │
+    ├──────────────┼────┼────┼────┼────┼────┼────┼────┼────┼────┼─────┤
+    │ Ann          │    │    │    │    │    │  + │    │    │    │  +1 │
+    ├──────────────┼────┼────┼────┼────┼────┼────┼────┼────┼────┼─────┤
+    │ Seán         │  • │  • │ •• │  • │  • │  • │  • │  • │  • │  10 │
+    └──────────────┴────┴────┴────┴────┴────┴────┴────┴────┴────┴─────┘
+
+    • a stroke received   + a stroke given back
+
+    """
+}
+
+// Counts the marks on a player's two rows, as the player would.
+fn read_marks(card: Str, name: Str) -> List<Int> {
+  var counted = List<Int>()
+  for line in card.lines() {
+    if not line.starts_with("│ {name} ") { continue }
+    cells = line.split_text("│").list()
+    for cell in cells[2..11] { counted.push(cell.count("•") - cell.count("+")) }
+  }
+
+  counted
+}
+
+test "the marks on any card are the strokes that were allocated" (
+  format: Format,
+  indexes: [Index; 4],
+  difficulty: Difficulty,
+  seed: u64,
+) {
+  var by_hole = odd_out, rng = random.new(seed)
+  rng.shuffle(edit by_hole)
+  tee = white(difficulty, by_hole)
+  players = List.filled_by(format.player_count, at => Player { name: "P{at}", index: indexes[at] })
+  card = render(format, "Heath", tee, players)
+  for entry in matches.allocate(format, players, difficulty, tee.stroke_indexes) {
+    expect read_marks(card, entry.player.name) == entry.strokes
+  }
+}
