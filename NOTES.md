@@ -24,4 +24,4 @@
    order.
 5. A better player never gets more strokes than I do on any hole.
 6. We never play from a tee unless its stroke indexes use each number from 1 to 18 exactly once.
-7. The program never guesses between two courses or tees that both fit what was typed.
+7. Unless I type a whole name, the program never guesses between two courses or tees that both fit.
