@@ -34,7 +34,7 @@ pub fn read(text: Str) -> List<Course> {
     reasons.push("{e}")
   }
 
-  if reasons.is_empty() and courses.is_empty() { reasons.push("it has no tees") }
+  if reasons.is_empty() and courses.is_empty() { reasons.push("there are no tees") }
   if not reasons.is_empty() { fail Refused { reasons } }
   courses.values()
 }

@@ -66,7 +66,7 @@ test "every bad row is reported" {
 }
 
 test "a file that isn't a list of tees" {
-  expect reasons(each("", header)) == ["it has no tees"]
+  expect reasons(each("", header)) == ["there are no tees"]
   expect reasons("course,tee\nHeath,White\n")
     == ["rating: there's no column with this name, on line 2"]
   expect refusal("Heath,White,72.4")
