@@ -1,12 +1,39 @@
 // Asks the secretary questions. They go to standard error, so that standard output has only cards.
+//
+// A terminal gets line editing, completion and menus. Anything else gets plain lines.
 import io
+import screen_io
 import system
+import terminal
+import extra/prompt
+import extra/term_ui { Completions }
 import ./search
 
 // Why no more answers can be had.
-pub type Stop = input_ended | answer_refused
+pub type Stop = input_ended | answer_refused | interrupted
 
-pub fn line(question: Str) -> Text {
+// Returns the line that's typed. Tab completes it to one of `suggestions`.
+pub fn line(question: Str, suggestions: [Text]) -> Text {
+  if not is_typed_live() { return plain_line(question) }
+  var input = prompt.Input.new("{question}: ", [])
+  answer = terminal.prompt(screen => with screen_io.ScreenIo = screen {
+    input.read(complete: typed => complete(typed, suggestions))
+  }) catch terminal.NoTerminal(_) {
+    return plain_line(question)
+  }
+
+  match answer {
+    :text(typed) => typed
+    :eof => fail Stop.input_ended
+    :interrupted => fail Stop.interrupted
+  }
+}
+
+fn complete(typed: Str, suggestions: [Text]) -> Completions {
+  Completions { start: 0, candidates: search.ranked(suggestions, typed).map(at => suggestions[at]) }
+}
+
+fn plain_line(question: Str) -> Text {
   loop {
     _ = Stderr.write("{question}: ".bytes)
     typed = io.read_stdin_line(system.no_limit) else {
@@ -33,17 +60,31 @@ pub fn refuse(reason: Str) {
 // Asks until the answer names one of the choices, and returns its position.
 pub fn pick(question: Str, choices: [Text]) -> Size {
   loop {
-    if resolve(line(question), choices) is some(at) { return at }
+    if resolve(line(question, choices), choices) is some(at) { return at }
   }
 }
 
 // Returns the position of the choice that was meant, or none if the question has to be asked again.
 pub fn resolve(typed: Str, choices: [Text]) -> Size? {
-  match search.candidates(choices, typed) {
-    [only] => return only
-    [] => refuse("Nothing matches that. The choices are: {choices.join("; ")}")
-    several => refuse("That could be any of: {several.map(at => choices[at]).join("; ")}")
+  candidates = search.candidates(choices, typed)
+  if candidates.is_empty() {
+    refuse("Nothing matches that. The choices are: {choices.join("; ")}")
+    return none
   }
 
+  if candidates is [only] { return only }
+  candidates[try choose(candidates.map(at => choices[at]))]
+}
+
+// Offers a menu. Returns none after Esc, or if there can't be a menu and more has to be typed.
+fn choose(options: [Text]) -> Size? {
+  if is_typed_live() {
+    var menu = prompt.Menu.new("Which one?", options)
+    {
+      return terminal.prompt(screen => with screen_io.ScreenIo = screen { menu.select() })
+    } catch terminal.NoTerminal(_) {}
+  }
+
+  refuse("That could be any of: {options.join("; ")}")
   none
 }

@@ -3,6 +3,7 @@
 // Loads the club's courses, and then asks for matches and prints their cards.
 import cli
 import io
+import screen_io
 import system
 import ./ask
 import ./courses
@@ -32,6 +33,8 @@ fn main() -> u8 {
     return match e {
       ask.Stop(:input_ended) => report_error(1, "the input ended in the middle of a match")
       ask.Stop(:answer_refused) => report_error(1, "stopped at an answer that can't be used")
+      ask.Stop(:interrupted) | screen_io.Interrupted(_) => 130
+      system.FsError(reason) => report_error(3, "the terminal failed: {reason}")
       io.Error(reason) => report_error(3, "{reason}")
     }
   }

@@ -1,5 +1,6 @@
 // These tests run the real main on a simulated machine.
-import server/scenarios { CommandResult, run_command, start_command }
+import extra/tui
+import server/scenarios { CommandResult, HostProcess, becomes_true, run_command, start_command }
 
 const sample_courses: [u8] = embed "../courses.csv"
 const bad_courses = """
@@ -116,5 +117,87 @@ test "a card that can't be written is reported" with scenarios {
     process.close_output()
     process.type_text(singles.replace("|", "\n"))
     expect process.wait_for_exit(1m) == 3
+  })
+}
+
+fn screen(app: HostProcess) -> Text {
+  var pane = tui.Pane.new(80, 60, 0)
+  _ = pane.push(app.terminal_output().bytes)
+  pane.frame(0).text()
+}
+
+// Types the keys, and waits for the screen to show the text.
+fn press(app: HostProcess, keys: Str, expected: Str) {
+  app.type_text(keys)
+  expect becomes_true(1s, () => screen(app).contains(expected))
+}
+
+fn start_at_course_question(variables: Str = "") -> HostProcess {
+  app = start_command("{variables} courses.csv", has_terminal: true)
+  press(app, "s\rAnn\r+2.3\rBob\r12.4\r", "Course:")
+  app
+}
+
+const down = "\u{1b}[B"
+const escape = "\u{1b}"
+const control_c = "\u{3}"
+const control_d = "\u{4}"
+
+test "at a terminal, Tab completes a name and a menu settles between several" with scenarios {
+  with_tool(() => {
+    app = start_at_course_question()
+    press(app, "hdl\t", "Course: Heatherdown Links")
+    press(app, "\ryel\r", "Winter Yellow")
+    press(app, "{down}\r", "Singles at Heatherdown Links, Winter Yellow tee")
+    app.type_text(control_d)
+    expect app.wait_for_exit(1s) == 0
+  })
+}
+
+test "a menu of only some of the choices returns the one that was chosen" with scenarios {
+  with_tool(() => {
+    app = start_at_course_question()
+    press(app, "kings\r", "Kingsmoor New")
+    press(app, "{down}\r", "Tee at Kingsmoor New:")
+  })
+}
+
+test "Enter alone lists every choice, and Esc goes back to typing" with scenarios {
+  with_tool(() => {
+    app = start_at_course_question()
+    press(app, "\r", "Heatherdown Links")
+    app.type_text(escape)
+    expect becomes_true(1s, () => screen(app).count("Course:") == 2)
+    press(app, "old k\r", "Tee at Kingsmoor Old:")
+  })
+}
+
+test "at a terminal, a mistake is asked about again" with scenarios {
+  with_tool(() => {
+    app = start_command("courses.csv", has_terminal: true)
+    press(app, "s\rAnn\r124\r", "Write an index like 12.4")
+    press(app, "12.4\rBob\r0\rzzz\r", "Nothing matches that.")
+    press(app, "heath\rwhite\r", "Ann      12.4      15       15  receives 15")
+  })
+}
+
+test "Ctrl-C stops the program, at a question or in a menu" with scenarios {
+  is_in_menu = each(false, true)
+  with_tool(() => {
+    app = start_at_course_question()
+    if is_in_menu { press(app, "\r", "Which one?") }
+    app.type_text(control_c)
+    expect app.wait_for_exit(1s) == 130
+  })
+}
+
+test "a terminal that can't draw a menu asks for more of the name" with scenarios {
+  with_tool(() => {
+    app = start_at_course_question("TERM=dumb")
+    press(app, "kings\r", "That could be")
+
+    // The simulated terminal echoes no Enter, so on its screen this line is wrapped.
+    expect app.terminal_output().contains("That could be any of: Kingsmoor Old; Kingsmoor New")
+    press(app, "kings new\r", "Tee at Kingsmoor New:")
   })
 }

@@ -26,7 +26,7 @@ pub fn run(courses: [Course]) {
 fn ask_format() -> Format? {
   choices: List<Text> = Format.all.map(format => "{format.name}") + ["quit"]
   loop {
-    typed = ask.line("Match (singles, fourball or quit)") catch ask.Stop(:input_ended) {
+    typed = ask.line("Match (singles, fourball or quit)", choices) catch ask.Stop(:input_ended) {
       return none
     }
 
@@ -37,7 +37,7 @@ fn ask_format() -> Format? {
 
 fn ask_name(entered: [Player]) -> Text {
   loop {
-    name = names.read(ask.line("Player {entered.size + 1}")) else {
+    name = names.read(ask.line("Player {entered.size + 1}", [])) else {
       ask.refuse("A player needs a printable name.")
       continue
     }
@@ -49,7 +49,7 @@ fn ask_name(entered: [Player]) -> Text {
 
 fn ask_index(name: Str) -> Index {
   loop {
-    typed = ask.line("Handicap index for {name}")
+    typed = ask.line("Handicap index for {name}", [])
     if handicap.read_index(typed.trim()) is some(index) { return index }
     ask.refuse("Write an index like 12.4, up to 54.0, or like +2.3 for a plus handicap.")
   }
