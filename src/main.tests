@@ -201,3 +201,16 @@ test "a terminal that can't draw a menu asks for more of the name" with scenario
     press(app, "kings new\r", "Tee at Kingsmoor New:")
   })
 }
+
+test "Tab completes a player from an earlier match, with their latest index" with scenarios {
+  with_tool(() => {
+    app = start_command("courses.csv", has_terminal: true)
+    press(app, "s\rAnn Lee\r+2.3\rAnn Roe\r9\rheath\rred\r", "Red tee")
+    press(app, "s\rAnn Lee\r+1.8\rBob\r9\rheath\rwhite\r", "White tee")
+
+    // Once Ann Roe is in the match, "ann" can only be completed to the other.
+    press(app, "s\rroe\t\r\t\rann\t\r\t\rheath\ryellow\r", "Yellow tee")
+    expect screen(app).contains("Ann Roe    9.0       8        8  receives 8")
+    expect screen(app).contains("Ann Lee   +1.8      +4       +4  gives back 4")
+  })
+}

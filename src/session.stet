@@ -8,11 +8,15 @@ import ./matches { Format, Player }
 import ./names
 
 pub fn run(courses: [Course]) {
+  // Everyone who has been entered in this run, as they were last entered, for Tab to complete.
+  var known = List<Player>()
   while ask_format() is some(format) {
     var players = List<Player>()
     for _ in 0..format.player_count {
-      name = ask_name(players)
-      index = ask_index(name)
+      name = ask_name(players, known)
+      index = ask_index(name, known)
+      known.retain(player => not names.are_same(player.name, name))
+      known.push(Player { name, index })
       players.push(Player { name, index })
     }
 
@@ -35,21 +39,29 @@ fn ask_format() -> Format? {
   }
 }
 
-fn ask_name(entered: [Player]) -> Text {
+fn is_among(players: [Player], name: Str) -> Bool {
+  players.any(player => names.are_same(player.name, name))
+}
+
+fn ask_name(entered: [Player], known: [Player]) -> Text {
+  suggestions = known.map(player => player.name).filter(name => not is_among(entered, name))
   loop {
-    name = names.read(ask.line("Player {entered.size + 1}", [])) else {
+    name = names.read(ask.line("Player {entered.size + 1}", suggestions)) else {
       ask.refuse("A player needs a printable name.")
       continue
     }
 
-    if not entered.any(player => names.are_same(player.name, name)) { return name }
+    if not is_among(entered, name) { return name }
     ask.refuse("{name} is already in this match. Add an initial to tell two players apart.")
   }
 }
 
-fn ask_index(name: Str) -> Index {
+fn ask_index(name: Str, known: [Player]) -> Index {
+  suggestions = known
+    .filter(player => names.are_same(player.name, name))
+    .map(player => handicap.index_text(player.index))
   loop {
-    typed = ask.line("Handicap index for {name}", [])
+    typed = ask.line("Handicap index for {name}", suggestions)
     if handicap.read_index(typed.trim()) is some(index) { return index }
     ask.refuse("Write an index like 12.4, up to 54.0, or like +2.3 for a plus handicap.")
   }
