@@ -25,3 +25,22 @@
 5. A better player never gets more strokes than I do on any hole.
 6. We never play from a tee unless its stroke indexes use each number from 1 to 18 exactly once.
 7. Unless I type a whole name, the program never guesses between two courses or tees that both fit.
+
+## Other rules
+- An index runs from +54.0 to 54.0, in tenths. A minus sign is refused, since it could mean either.
+- A slope runs from 55 to 155, a rating from 40.0 to 110.0, and par from 54 to 108.
+- One bad row refuses the whole course file, and each bad tee is listed with its line. Broken CSV ends
+  the list there.
+- The course file is UTF-8. Its columns may come in any order, and other columns and empty rows are
+  ignored.
+- Names that differ only in case are the same name. A course can't have two tees of one name, nor a
+  match two players. A name can't be blank or hold control characters.
+- A search ignores case and accents, and a whole name picks that choice even if others contain it.
+- In a fourball, everyone's strokes are counted from the same handicap, so the card doesn't record who
+  partners whom.
+- At a terminal, a bad answer is asked for again. In a pipe, a bad or ambiguous answer stops the
+  program, since the lines after it would answer the wrong questions. Earlier cards are still printed.
+- Blank lines between matches are skipped.
+- Nothing is saved. Tab remembers players only until the program ends.
+- The exit code is 1 for a bad piped answer or input that ends within a match, 2 for a bad command line
+  or course file, 3 if input or output fails, and 130 after Ctrl-C.
