@@ -30,9 +30,7 @@ fn strokes_at(index: Int, total: Int) -> Int {
 }
 
 proof fn adds_up_in_index_order(total: Int) {
-  claim one_to_eighteen.sum(index => strokes_at(index, total)) == total by {
-    cases total.floor_mod(holes)
-  }
+  claim one_to_eighteen.sum(index => strokes_at(index, total)) == total
 }
 
 // Returns the strokes on each hole. If `total` is negative, they're strokes given back.
