@@ -66,5 +66,5 @@ Proved, for every match that gets a card:
   can exist without such a list.
 
 Only tested: reading the course file and the answers, finding a course or tee by name, the prompts and
-menus, the allowances of 100% and 90%, who plays without strokes when everyone is plus, and that the
-printed marks are the strokes that were worked out. Ranges are checked as each number is read.
+menus, the allowances of 100% and 90%, which handicap a match is played off when someone is plus, and
+that the printed marks are the strokes that were worked out. Ranges are checked as each number is read.
