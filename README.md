@@ -58,7 +58,10 @@ courses.csv are made up, so replace them with your own.
 Proved, for every match that gets a card:
 - Course and playing handicaps follow the formulas above, for the format's allowance.
 - The strokes between any two players, counting those given back, add up exactly to the difference in
-  their playing handicaps. Without a plus handicap in the match, the lowest player gets none.
+  their playing handicaps.
+- The match is played off the lowest player if nobody is plus, off scratch if only some are, and off
+  the one nearest scratch if everyone is. Nobody receives or gives back more than their own playing
+  handicap.
 - No hole has more than one stroke more than another, on a player's row or between two players.
 - Strokes are received in stroke-index order. Only a plus handicap gives any back, in reverse order.
 - A player with a better index never gets more strokes on a hole than one with a worse index.
@@ -66,5 +69,5 @@ Proved, for every match that gets a card:
   can exist without such a list.
 
 Only tested: reading the course file and the answers, finding a course or tee by name, the prompts and
-menus, the allowances of 100% and 90%, which handicap a match is played off when someone is plus, and
-that the printed marks are the strokes that were worked out. Ranges are checked as each number is read.
+menus, the allowances of 100% and 90%, and that the printed marks are the strokes that were worked out.
+Ranges are checked as each number is read.

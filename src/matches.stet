@@ -72,6 +72,23 @@ pub fn allocate(
     result.any(entry => entry.strokes.sum() == 0)
   }
 
+  // If only some are plus, the match is played off scratch: a +2 gives back two, a 5 gets five.
+  claim every plus in result, other in result, entry in result {
+    if plus.playing_handicap < 0 <= other.playing_handicap {
+      entry.strokes.sum() == entry.playing_handicap
+    }
+  }
+
+  // If everyone is plus, it's played off the one nearest scratch.
+  claim every entry in result {
+    if result.all(other => other.playing_handicap <= entry.playing_handicap < 0) {
+      entry.strokes.sum() == 0
+    }
+  }
+
+  // Nobody receives or gives back more than their own playing handicap.
+  claim every entry in result { entry.strokes.sum().abs() <= entry.playing_handicap.abs() }
+
   // On no hole does a better player get a stroke from a worse one.
   claim every a in result, b in result, hole in 0..18 {
     if a.player.index <= b.player.index { a.strokes[hole] <= b.strokes[hole] }
@@ -80,6 +97,14 @@ pub fn allocate(
   course = players.map(player => handicap.course_handicap(player.index, tee))
   playing = course.map(each => handicap.playing_handicap(each, format.allowance))
   base = baseline(playing)
+
+  // Saying this first keeps the proof about better players quick.
+  prove every a in 0..players.size, b in 0..players.size {
+    if players[a].index <= players[b].index { playing[a] <= playing[b] }
+  } by {
+    handicap.order_is_kept(players[a].index, players[b].index, tee, format.allowance)
+  }
+
   List.filled_by(players.size, at => Entry {
     player: players[at],
     course_handicap: course[at],
