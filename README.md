@@ -55,7 +55,8 @@ courses.csv are made up, so replace them with your own.
   back, starting at stroke index 18. If everyone is plus, it's played off the one nearest scratch.
 
 ## What's proved, and what's tested
-Proved, for every match that gets a card:
+Proved, for any players and tee within the ranges in NOTES.md:
+- Working out the handicaps and strokes never crashes.
 - Course and playing handicaps follow the formulas above, for the format's allowance.
 - The strokes between any two players, counting those given back, add up exactly to the difference in
   their playing handicaps.

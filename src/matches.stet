@@ -35,6 +35,9 @@ pub fn allocate(
 ) -> List<Entry> {
   require players.size == format.player_count
 
+  // No player or tee is so extreme that the match can't be worked out.
+  claim never panics
+
   claim result.size == players.size
   claim every at, entry in result {
     entry.player == players[at]
