@@ -7,6 +7,7 @@ import system
 import terminal
 import extra/prompt
 import extra/term_ui { Completions }
+import ./menu
 import ./search
 
 // Why no more answers can be had.
@@ -78,13 +79,22 @@ pub fn resolve(typed: Str, choices: [Text]) -> Size? {
 
 // Offers a menu. Returns none after Esc, or if there can't be a menu and more has to be typed.
 fn choose(options: [Text]) -> Size? {
-  if is_typed_live() {
-    var menu = prompt.Menu.new("Which one?", options)
-    {
-      return terminal.prompt(screen => with screen_io.ScreenIo = screen { menu.select() })
-    } catch terminal.NoTerminal(_) {}
+  if not is_typed_live() { return refuse_as_ambiguous(options) }
+  outcome = terminal.prompt(screen => with screen_io.ScreenIo = screen {
+    menu.show("Which one?", options)
+  }) catch terminal.NoTerminal(_) {
+    return refuse_as_ambiguous(options)
   }
 
+  match outcome {
+    :chosen(at) => at
+    :dismissed => none
+    :input_ended => fail Stop.input_ended
+    :interrupted => fail Stop.interrupted
+  }
+}
+
+fn refuse_as_ambiguous(options: [Text]) -> Size? {
   refuse("That could be any of: {options.join("; ")}")
   none
 }

@@ -185,9 +185,57 @@ test "Ctrl-C stops the program, at a question or in a menu" with scenarios {
   is_in_menu = each(false, true)
   with_tool(() => {
     app = start_at_course_question()
-    if is_in_menu { press(app, "\r", "Which one?") }
+    if is_in_menu { open_menu(app, "") }
     app.type_text(control_c)
     expect app.wait_for_exit(1s) == 130
+  })
+}
+
+fn open_menu(app: HostProcess, typed: Str) { press(app, "{typed}\r", "Which one?") }
+
+// A menu is left in the same way whether or not something has been typed to narrow it.
+type Place = question | menu | narrowed_menu
+
+fn go_to(place: Place, app: HostProcess, ambiguous: Str) {
+  if place is not :question { open_menu(app, ambiguous) }
+  if place is :narrowed_menu { press(app, "g", "Which one? g") }
+}
+
+fn end_input(app: HostProcess, is_by_key: Bool) {
+  if is_by_key { app.type_text(control_d) } else { app.close_input() }
+}
+
+test "input that ends within a match is a failure, at a question or in a menu" with scenarios {
+  place = each(Place.all)
+  is_by_key = each(true, false)
+  with_tool(() => {
+    app = start_at_course_question()
+    go_to(place, app, "kings")
+    end_input(app, is_by_key)
+    expect app.wait_for_exit(1s) == 1
+    expect screen(app).contains("strokes: the input ended in the middle of a match")
+  })
+}
+
+test "input that ends between matches is a normal end, at a question or in a menu" with scenarios {
+  place = each(Place.all)
+  is_by_key = each(true, false)
+  with_tool(() => {
+    app = start_at_course_question()
+    press(app, "heath\rwhite\r", "White tee")
+    go_to(place, app, "l")
+    end_input(app, is_by_key)
+    expect app.wait_for_exit(1s) == 0
+  })
+}
+
+test "in a menu, the first of Ctrl-C and Ctrl-D decides the exit code" with scenarios {
+  (keys, exit_code) = each((control_c + control_d, 130), (control_d + control_c, 1))
+  with_tool(() => {
+    app = start_at_course_question()
+    open_menu(app, "kings")
+    app.type_text(keys)
+    expect app.wait_for_exit(1s) == exit_code
   })
 }
 

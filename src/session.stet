@@ -30,12 +30,13 @@ pub fn run(courses: [Course]) {
 fn ask_format() -> Format? {
   choices: List<Text> = Format.all.map(format => "{format.name}") + ["quit"]
   loop {
-    typed = ask.line("Match (singles, fourball or quit)", choices) catch ask.Stop(:input_ended) {
+    {
+      typed = ask.line("Match (singles, fourball or quit)", choices)
+      if typed.is_blank() { continue }
+      if ask.resolve(typed, choices) is some(at) { return Format.from_name(choices[at]) }
+    } catch ask.Stop(:input_ended) {
       return none
     }
-
-    if typed.is_blank() { continue }
-    if ask.resolve(typed, choices) is some(at) { return Format.from_name(choices[at]) }
   }
 }
 
