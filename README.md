@@ -69,6 +69,11 @@ Proved, for any players and tee within the ranges in NOTES.md:
 - A list of stroke indexes is accepted exactly when it uses each number from 1 to 18 once, and no tee
   can exist without such a list.
 
-Only tested: reading the course file and the answers, finding a course or tee by name, the prompts and
-menus, the allowances of 100% and 90%, and that the printed marks are the strokes that were worked out.
-Ranges are checked as each number is read.
+Proved, for any names and any answer:
+- A course or tee is picked only if its whole name was entered, the search found no other, or it was
+  chosen in a menu. If the search finds just one, it's picked without a menu. That the search finds
+  every name that fits is only tested.
+
+Only tested: reading the course file and the answers, the prompts and menus, the allowances of 100% and
+90%, and that the printed marks are the strokes that were worked out. Ranges are checked as each number
+is read.

@@ -8,6 +8,7 @@ import terminal
 import extra/prompt
 import extra/term_ui { Completions }
 import ./menu
+import ./names
 import ./search
 
 // Why no more answers can be had.
@@ -60,6 +61,10 @@ pub fn refuse(reason: Str) {
 
 // Asks until the answer names one of the choices, and returns its position.
 pub fn pick(question: Str, choices: [Text]) -> Size {
+  claim if succeeds {
+    last resolve(choices: choices) returned some(at) and at == result
+  }
+
   loop {
     if resolve(line(question, choices), choices) is some(at) { return at }
   }
@@ -67,6 +72,18 @@ pub fn pick(question: Str, choices: [Text]) -> Size {
 
 // Returns the position of the choice that was meant, or none if the question has to be asked again.
 pub fn resolve(typed: Str, choices: [Text]) -> Size? {
+  // It never guesses. The name was typed whole, is the only one that fits, or was chosen in a menu.
+  claim if succeeds and result is some(at) {
+    (choices.get(at) is some(name) and names.are_same(name, typed))
+      or search.ranked(choices, typed) == [at]
+      or any menu.show(_, options) returned :chosen(row) { options.get(row) == choices.get(at) }
+  }
+
+  // Nor does it refuse an answer, or ask about one, that can mean only one thing.
+  claim if search.candidates(choices, typed) is [only] {
+    succeeds and result == only and menu.show never called
+  }
+
   candidates = search.candidates(choices, typed)
   if candidates.is_empty() {
     refuse("Nothing matches that. The choices are: {choices.join("; ")}")

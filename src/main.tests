@@ -162,6 +162,16 @@ test "a menu of only some of the choices returns the one that was chosen" with s
   })
 }
 
+test "an Enter that's pressed twice doesn't choose from a menu that hasn't been seen"
+    with scenarios {
+  with_tool(() => {
+    app = start_at_course_question()
+    open_menu(app, "kings\r")
+    expect not becomes_true(1s, () => screen(app).contains("Tee at"))
+    press(app, "{down}\r", "Tee at Kingsmoor New:")
+  })
+}
+
 test "Enter alone lists every choice, and Esc goes back to typing" with scenarios {
   with_tool(() => {
     app = start_at_course_question()

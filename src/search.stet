@@ -1,6 +1,7 @@
 // Finds a course, a tee or any other choice from part of its name.
 import unicode
 import extra/fuzzy
+import ./names
 
 // Returns the positions of the choices that fit, with the best first.
 pub fn ranked(choices: [Text], typed: Str) -> List<Size> {
@@ -10,6 +11,12 @@ pub fn ranked(choices: [Text], typed: Str) -> List<Size> {
 // Returns the positions of the choices that may be meant. A whole name means only itself, or there
 // would be no way to type "White" beside "Winter White".
 pub fn candidates(choices: [Text], typed: Str) -> List<Size> {
+  claim if choices.any(choice => names.are_same(choice, typed)) {
+    result is [at] and at < choices.size and names.are_same(choices[at], typed)
+  } else {
+    result == ranked(choices, typed)
+  }
+
   keys = keys_of(choices)
   typed_key = unicode.name_key(typed)
   if keys.find(typed_key) is some(at) { return [at] }
