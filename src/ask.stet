@@ -32,7 +32,15 @@ pub fn line(question: Str, suggestions: [Text]) -> Text {
 }
 
 fn complete(typed: Str, suggestions: [Text]) -> Completions {
-  Completions { start: 0, candidates: search.ranked(suggestions, typed).map(at => suggestions[at]) }
+  var candidates = search.ranked(suggestions, typed).map(at => suggestions[at])
+
+  // Tab fills in what the candidates all start with. For "North" and "North West" that's a whole
+  // name, which Enter would pick with the other unseen. A space before it makes Tab list them.
+  if candidates.size > 1 and names.find_shared_start(candidates) is some(at) {
+    candidates[at] = " {candidates[at]}"
+  }
+
+  Completions { start: 0, candidates }
 }
 
 fn plain_line(question: Str) -> Text {

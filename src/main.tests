@@ -8,10 +8,12 @@ const bad_courses = """
   Heath,White,72.4,131,72,1 2 3 4 5 6 7 8 9 10 11 12 13 14 15 16 17 17
   """
 
-fn with_tool(scene: fn()) {
-  files: [(Str, [u8])] = [("courses.csv", sample_courses), ("bad.csv", bad_courses.bytes)]
+fn with_courses(courses: [u8], scene: fn()) {
+  files: [(Str, [u8])] = [("courses.csv", courses), ("bad.csv", bad_courses.bytes)]
   scenarios.run(main, autostart: false, files: files, scene)
 }
+
+fn with_tool(scene: fn()) { with_courses(sample_courses, scene) }
 
 // Pipes in the answers, which are written here with a | after each in place of a line break.
 fn answer(answers: Str) -> CommandResult {
@@ -151,6 +153,31 @@ test "at a terminal, Tab completes a name and a menu settles between several" wi
     press(app, "{down}\r", "Singles at Heatherdown Links, Winter Yellow tee")
     app.type_text(control_d)
     expect app.wait_for_exit(1s) == 0
+  })
+}
+
+// The name of one course is the start of the others.
+const nested_courses = """
+  course,tee,rating,slope,par,stroke indexes
+  North East,White,72.4,131,72,1 2 3 4 5 6 7 8 9 10 11 12 13 14 15 16 17 18
+  North,White,72.4,131,72,1 2 3 4 5 6 7 8 9 10 11 12 13 14 15 16 17 18
+  North West,White,72.4,131,72,1 2 3 4 5 6 7 8 9 10 11 12 13 14 15 16 17 18
+  """
+
+test "Tab doesn't fill in a whole name while others fit too" with scenarios {
+  typed = each("", "n", "Nort")
+  with_courses(nested_courses.bytes, () => {
+    app = start_at_course_question()
+    press(app, "{typed}\t", "North West")
+    open_menu(app, "")
+  })
+}
+
+test "a name that starts others can still be taken from Tab's list" with scenarios {
+  with_courses(nested_courses.bytes, () => {
+    app = start_at_course_question()
+    press(app, "nor\t", "North West")
+    press(app, "\t\r\r", "Tee at North:")
   })
 }
 

@@ -10,7 +10,16 @@ pub fn read(typed: Str) -> Text? {
 
 pub fn are_same(a: Str, b: Str) -> Bool { unicode.name_key(a) == unicode.name_key(b) }
 
+// Returns the position of the name that all of them start with, in any case, if there is one.
+pub fn find_shared_start(names: [Text]) -> Size? {
+  keys = names.map(name => unicode.name_key(name))
+  shortest = try keys.find_min_by(key => key.size)
+  if keys.all(key => key.starts_with(keys[shortest])) { shortest } else { none }
+}
+
 expect read(" Seán Ó Sé ") == "Seán Ó Sé"
 expect read("  ") is none
 expect read("Ann\u{1b}[2J") is none
 expect are_same("SEÁN", "seán")
+expect find_shared_start(["NORTH West", "North"]) == 1
+expect find_shared_start(["North West", "North East"]) is none
