@@ -1,5 +1,6 @@
 import random
 import ./handicap { Index }
+import ./printed
 import ./strokes { StrokeIndexes }
 
 const odd_out: List<Int> = [7, 3, 15, 1, 11, 17, 5, 13, 9, 8, 16, 2, 12, 6, 18, 4, 14, 10]
@@ -70,4 +71,68 @@ test "the marks on any card are the strokes that were allocated" (
   for entry in matches.allocate(format, players, difficulty, tee.stroke_indexes) {
     expect read_marks(card, entry.player.name) == entry.strokes
   }
+}
+
+// Names that are wide, long or accented, or that look like other parts of the card.
+const awkward_names: List<Text> = [
+  "Al",
+  "Sea\u{301}n",
+  "松山 英樹",
+  "Alexandra Featherstonehaugh-Cholmondeley of that Ilk the Younger",
+  "Hole",
+  "+2",
+  "••",
+]
+
+fn expect_to_read_back(format: Format, tee: Tee, players: [Player]) {
+  card = printed.read_card(render(format, "Heath", tee, players))
+  entries = matches.allocate(format, players, tee.difficulty, tee.stroke_indexes)
+  Difficulty { rating, slope, par } = tee.difficulty
+  (title, allowance) = if format is :singles { ("Singles", 100) } else { ("Fourball", 90) }
+  expect card.heading == [
+    "{title} at Heath, White tee",
+    "Rating {rating.units / 10}.{rating.units % 10}, slope {slope}, par {par}, "
+      + "allowance {allowance}%",
+  ]
+
+  expect card.players == entries.map(entry => printed.Summary {
+    name: entry.player.name,
+    index_tenths: entry.player.index.units,
+    course: entry.course_handicap,
+    playing: entry.playing_handicap,
+    total: entry.strokes.sum(),
+  })
+
+  expect (card.front.title, card.back.title) == ("Out", "In")
+  expect card.front.holes + card.back.holes == List.filled_by(18, at => at + 1)
+  expect card.front.stroke_indexes + card.back.stroke_indexes == tee.stroke_indexes.by_hole
+  for (grid, start) in [(card.front, 0), (card.back, 9)] {
+    expect grid.rows == entries.map(entry => printed.Row {
+      name: entry.player.name,
+      strokes: entry.strokes[start..start + 9],
+      subtotal: entry.strokes[start..start + 9].sum(),
+    })
+  }
+}
+
+test "every name and number on any card reads back" (
+  format: Format,
+  indexes: [Index; 4],
+  difficulty: Difficulty,
+  seed: u64,
+) {
+  var by_hole = odd_out, names = awkward_names, rng = random.new(seed)
+  rng.shuffle(edit by_hole)
+  rng.shuffle(edit names)
+  players =
+    List.filled_by(format.player_count, at => Player { name: names[at], index: indexes[at] })
+  expect_to_read_back(format, white(difficulty, by_hole), players)
+}
+
+test "the cards with the most strokes read back" {
+  format = each(Format.all)
+  (rating, par): (handicap.Rating, handicap.Par) = each((40.0, 108), (72.0, 72), (110.0, 54))
+  indexes: [Index; 4] = [-54.0, 54.0, 0.0, -0.1]
+  players = List.filled_by(format.player_count, at => Player { name: "P{at}", index: indexes[at] })
+  expect_to_read_back(format, white(Difficulty { rating, slope: 155, par }, odd_out), players)
 }
