@@ -1,6 +1,9 @@
 // These tests run the real main on a simulated machine.
+import random
 import extra/tui
 import server/scenarios { CommandResult, HostProcess, becomes_true, run_command, start_command }
+import ./by_hand { Golfer, tenths_text }
+import ./printed
 
 const sample_courses: [u8] = embed "../courses.csv"
 const bad_courses = """
@@ -68,6 +71,75 @@ test "matches follow one another until quit" with scenarios {
     run = answer("{singles}|{fourball}||q|{singles}")
     expect run.exit_code == 0
     expect run.stdout == answer(singles).stdout + answer(fourball).stdout
+  })
+}
+
+fn draw(edit rng: random.Rng, low: Int, high: Int) -> Int { low + rng.below(high - low + 1) }
+
+// The names start and contain one another, and courses have tees of the same name.
+fn draw_tees(edit rng: random.Rng) -> List<by_hand.Tee> {
+  var tees = List<by_hand.Tee>()
+  for course in ["North", "North West", "Château, Old"] {
+    for name in ["White", "Winter White", "Red"] {
+      var stroke_indexes = List.filled_by(18, at => at + 1)
+      rng.shuffle(edit stroke_indexes)
+      par = draw(edit rng, 54, 108)
+      rating_tenths = min(10 * par + draw(edit rng, -60, 60), 1100)
+      slope = draw(edit rng, 55, 155)
+      tees.push(by_hand.Tee { course, name, rating_tenths, slope, par, stroke_indexes })
+    }
+  }
+
+  rng.shuffle(edit tees)
+  tees.truncate(draw(edit rng, 1, tees.size))
+  tees
+}
+
+// Writes the columns in any order.
+fn draw_file(edit rng: random.Rng, tees: [by_hand.Tee]) -> Text {
+  var rows: List<List<Text>> = [["course", "tee", "rating", "slope", "par", "stroke indexes"]]
+  for tee in tees {
+    rating = tenths_text(tee.rating_tenths)
+    indexes = tee.stroke_indexes.map(index => "{index}").join(" ")
+    rows.push(["\"{tee.course}\"", tee.name, rating, "{tee.slope}", "{tee.par}", indexes])
+  }
+
+  var columns = [0, 1, 2, 3, 4, 5]
+  rng.shuffle(edit columns)
+  rows.map(row => columns.map(column => row[column]).join(",") + "\n").join("")
+}
+
+// The same people come back with new indexes. Half the matches are near scratch, to mix plus
+// handicaps with the others.
+fn draw_golfers(edit rng: random.Rng) -> List<Golfer> {
+  var names: List<Text> = ["Ann", "Ann Lee", "Bob", "Seán", "quit"]
+  rng.shuffle(edit names)
+  widest = if rng.below(2) == 0 { 60 } else { 540 }
+  names[..2 * draw(edit rng, 1, 2)].map(name => Golfer {
+    name,
+    index_tenths: draw(edit rng, -widest, widest),
+  })
+}
+
+test "every card of a run is the one that's worked out by hand" (seed: u64) with scenarios {
+  var rng = random.new(seed), answers = "", expected = List<printed.Card>()
+  tees = draw_tees(edit rng)
+  for _ in 0..5 {
+    golfers = draw_golfers(edit rng)
+    tee = tees[rng.below(tees.size)]
+    answers.add(if golfers.size == 2 { "singles|" } else { "fourball|" })
+    for golfer in golfers {
+      answers.add("{golfer.name}|{tenths_text(golfer.index_tenths)}|")
+    }
+
+    answers.add("{tee.course}|{tee.name}|")
+    expected.push(by_hand.card(tee, golfers))
+  }
+
+  with_courses(draw_file(edit rng, tees).bytes, () => {
+    run = answer(answers)
+    expect run.exit_code == 0
+    expect run.stdout.split_text("\n\n\n").map(card => printed.read_card(card)) == expected
   })
 }
 
