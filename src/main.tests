@@ -164,6 +164,23 @@ test "a pipe stops at its first mistake, with no card" with scenarios {
   })
 }
 
+test "the cards before a mistake in a pipe are still printed" with scenarios {
+  mistake = each(Mistake.all)
+  with_tool(() => {
+    run = answer("{fourball}{mistake.answers}{singles}")
+    expect (run.exit_code, run.stdout) == (1, answer(fourball).stdout)
+  })
+}
+
+test "a pipe that ends at any question within a match fails, with no card" with scenarios {
+  answers = fourball.split_text("|")
+  count = each(1..answers.size - 1)
+  with_tool(() => {
+    run = answer("{answers[..count].join("|")}|")
+    expect (run.exit_code, run.stdout) == (1, "")
+  })
+}
+
 test "input that ends early or isn't text" with scenarios {
   with_tool(() => {
     run = answer("singles|Ann|")
@@ -182,6 +199,15 @@ test "a course file that's missing or has a bad tee" with scenarios {
       stderr: "strokes: in the course file, line 2: the stroke indexes must use each of 1 to 18 "
         + "once, but they leave out 18\n",
     }
+  })
+}
+
+test "a bad command line, or a course file that isn't UTF-8" with scenarios {
+  arguments = each("", "courses.csv courses.csv", "--tee courses.csv", "latin1.csv")
+  with_tool(() => {
+    scenarios.write_file("latin1.csv", sample_courses.replace("Old", [0xd6, 'l', 'd']))
+    run = run_command(arguments, input: singles.replace("|", "\n"))
+    expect (run.exit_code, run.stdout) == (2, "")
   })
 }
 
@@ -287,6 +313,16 @@ test "at a terminal, a mistake is asked about again" with scenarios {
     press(app, "s\rAnn\r124\r", "Write an index like 12.4")
     press(app, "12.4\rBob\r0\rzzz\r", "Nothing matches that.")
     press(app, "heath\rwhite\r", "Ann      12.4      15       15  receives 15")
+  })
+}
+
+test "at a terminal, a blank or repeated name is asked for again" with scenarios {
+  with_tool(() => {
+    app = start_command("courses.csv", has_terminal: true)
+    press(app, "s\r \r", "A player needs a printable name.")
+    press(app, "Ann\r12.4\rANN\r", "ANN is already in this match.")
+    press(app, "Bob\r0\rheath\rwhite\r", "Bob       0.0       0        0  none")
+    expect screen(app).contains("Ann      12.4      15       15  receives 15")
   })
 }
 

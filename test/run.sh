@@ -22,6 +22,11 @@ test "$(grep -c '^Cat .* receives 57$' cards)" = 500
 # Each card has 14 dots for Bob, 57 for Cat and one in its key.
 test "$(grep -o '•' cards | wc -l)" -eq $((500 * 72))
 
+# Input that can't be read isn't taken for the end of the matches.
+code=0
+"$PROGRAM" courses.csv < . > cards 2> errors || code=$?
+test "$code" = 3
+
 # A tee with a repeated stroke index is refused.
 echo 'Heath,White,72.4,131,72,1 1 3 4 5 6 7 8 9 10 11 12 13 14 15 16 17 18' >> courses.csv
 code=0
