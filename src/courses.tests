@@ -49,6 +49,13 @@ test "each number is held to its range" {
     == "line 2: par must be a whole number from 54 to 108"
 }
 
+test "a course or tee is refused if its name couldn't be seen or printed" {
+  name = each("\u{200b}", "\u{a0}", "Red\u{1b}[2J", "Red\tTee", "\"Red\nTee\"")
+  expect refusal("{name},White,72.4,131,72,{indexes}")
+    == "line 2: the course needs a printable name"
+  expect refusal("Heath,{name},72.4,131,72,{indexes}") == "line 2: the tee needs a printable name"
+}
+
 test "every bad row is reported" {
   expect reasons(
     header + """

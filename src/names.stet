@@ -4,9 +4,12 @@ import unicode
 // Returns the name without the spaces around it, or none if it couldn't be printed on a card.
 pub fn read(typed: Str) -> Text? {
   name = unicode.trim(typed)
-  if name.is_empty() or name.char_list().any(char => char.is_unsafe_to_print()) { return none }
+  chars = name.char_list()
+  if chars.all(is_invisible) or chars.any(char => char.is_unsafe_to_print()) { return none }
   name
 }
+
+fn is_invisible(char: Char) -> Bool { char.is_space() or unicode.is_default_ignorable(char) }
 
 pub fn are_same(a: Str, b: Str) -> Bool { unicode.name_key(a) == unicode.name_key(b) }
 
@@ -19,6 +22,8 @@ pub fn find_shared_start(names: [Text]) -> Size? {
 
 expect read(" Seán Ó Sé ") == "Seán Ó Sé"
 expect read("  ") is none
+expect read("\u{200b} \u{feff}") is none
+expect read("Ali\u{200c}reza") == "Ali\u{200c}reza"
 expect read("Ann\u{1b}[2J") is none
 expect are_same("SEÁN", "seán")
 expect find_shared_start(["NORTH West", "North"]) == 1
