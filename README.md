@@ -69,11 +69,22 @@ Proved, for any players and tee within the ranges in NOTES.md:
 - A list of stroke indexes is accepted exactly when it uses each number from 1 to 18 once, and no tee
   can exist without such a list.
 
+Those proofs start from the numbers that were read, and end at the strokes for each hole. They don't
+cover the text on either side.
+
 Proved, for any names and any answer:
 - A course or tee is picked only if its whole name was entered, the search found no other, or it was
-  chosen in a menu. If the search finds just one, it's picked without a menu. That the search finds
-  every name that fits is only tested.
+  chosen in a menu. If the search finds just one, it's picked without a menu.
 
-Only tested: reading the course file and the answers, the prompts and menus, the allowances of 100% and
-90%, and that the printed marks are the strokes that were worked out. Ranges are checked as each number
-is read.
+That proof stops at the search and the menu, and doesn't say that either gives the right answer.
+
+Only tested:
+- The search finds every name that fits. It's compared with a plain version, on generated names.
+- The card shows what was worked out. Every name, number and mark on generated cards is read back.
+- The card is for the players, course and tee that were entered, with allowances of 100% and 90%. Whole
+  runs on generated course files are compared with cards that are worked out a second, slower way.
+- Bad files and answers are refused, and Tab, the menus, Ctrl-C, Ctrl-D and the exit codes work as
+  described. These are tried on fixed examples, with a simulated terminal for the keys.
+
+Checked as the program runs: each number is in its range when it's read, and a match has two or four
+players to suit its format.
