@@ -104,8 +104,6 @@ pub fn allocate(
   // Saying this first keeps the proof about better players quick.
   prove every a in 0..players.size, b in 0..players.size {
     if players[a].index <= players[b].index { playing[a] <= playing[b] }
-  } by {
-    handicap.order_is_kept(players[a].index, players[b].index, tee, format.allowance)
   }
 
   List.filled_by(players.size, at => Entry {
