@@ -37,7 +37,7 @@
   match two players. A name can't be blank or hold control characters.
 - A search ignores case and accents, and a whole name picks that choice even if others contain it.
   Typing in an open menu narrows it, and there a capital matches only a capital.
-- Tab fills in what the names that fit all start with. If that's one of the names, it lists them instead.
+- If several names fit, Tab lists them or fills in the start that they share, but never a whole name.
 - In a fourball, everyone's strokes are counted from the same handicap, so the card doesn't record who
   partners whom.
 - At a terminal, a bad answer is asked for again. In a pipe, a bad or ambiguous answer stops the
