@@ -56,6 +56,11 @@ test "a course or tee is refused if its name couldn't be seen or printed" {
   expect refusal("Heath,{name},72.4,131,72,{indexes}") == "line 2: the tee needs a printable name"
 }
 
+test "a course can't have two tees whose names look the same" {
+  expect refusal("Heath,White,72.4,131,72,{indexes}\nHeath,White\u{200b},70.1,125,72,{indexes}")
+    == "line 3: Heath already has a tee called White\u{200b}"
+}
+
 test "every bad row is reported" {
   expect reasons(
     header + """

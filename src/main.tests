@@ -143,6 +143,26 @@ test "every card of a run is the one that's worked out by hand" (seed: u64) with
   })
 }
 
+test "a stray space in a course's name doesn't hide one of its tees" with scenarios {
+  pasted = each("Old  Course", "Old\u{a0}Course", "Old Course\u{200b}")
+  file = """
+    course,tee,rating,slope,par,stroke indexes
+    Old Course,Winter White,67.8,118,70,1 2 3 4 5 6 7 8 9 10 11 12 13 14 15 16 17 18
+    {pasted},White,72.4,131,72,1 2 3 4 5 6 7 8 9 10 11 12 13 14 15 16 17 18
+    """
+  with_courses(file.bytes, () => {
+    expect answer("s|Ann|1|Bob|9|Old Course|White|").stdout.lines()[1]
+      == "Singles at Old Course, White tee"
+  })
+}
+
+test "a match can't have two players whose names look the same" with scenarios {
+  with_tool(() => {
+    run = answer("s|Ann Lee|1|Ann\u{a0}Lee|9|heath|white|")
+    expect (run.exit_code, run.stdout) == (1, "")
+  })
+}
+
 table Mistake | answers: Str            | reason: Str {
   format      | "foursomes|"            | "Nothing matches that. The choices are: singles; fourball; quit"
   no_name     | "s| |"                  | "A player needs a printable name."
