@@ -30,7 +30,8 @@ test "no name that fits is left out of a long list" {
     == courses.filter(name => fits(name.lower_ascii(), "299")).sorted()
 }
 
-// With so few letters, drawn names often share them, or differ only by a capital or an accent.
+// With so few letters, drawn names often share them, or differ only by a capital, an accent or
+// their spacing.
 table Letter | written: Str | lower: Str | plain: Str {
   e          | "e"          | "e"        | "e"
   capital_e  | "E"          | "e"        | "e"
@@ -40,18 +41,20 @@ table Letter | written: Str | lower: Str | plain: Str {
   capital_s  | "S"          | "s"        | "s"
   sharp_s    | "ß"          | "ss"       | "ss"
   space      | " "          | " "        | " "
+  no_break   | "\u{a0}"     | " "        | " "
+  unseen     | "\u{200b}"   | ""         | ""
 }
 
 type Spelling = List<Letter> where it.size <= 5
 type Spellings = List<Spelling> where it.size <= 8
 
-// A name as it's written, without its capitals, and without its accents too.
+// A name as it's written, as it reads without its capitals, and without its accents too.
 data Name { written: Text, lower: Text, plain: Text }
 
 fn spell(letters: [Letter]) -> Name {
   Name {
     written: letters.map(letter => letter.written).join(""),
-    lower: letters.map(letter => letter.lower).join("").trim(),
+    lower: letters.map(letter => letter.lower).join("").words().list().join(" "),
     plain: letters.map(letter => letter.plain).join(""),
   }
 }
@@ -74,7 +77,7 @@ test "the candidates are the whole name, or else every name that fits" (
   spellings: Spellings,
   stray: Spelling,
 ) {
-  // A course file refuses a blank name, and has no two that differ only in case.
+  // A course file refuses a blank name, and has no two that read the same.
   var known = List<Name>()
   for name in spellings.map(letters => spell(letters)) {
     if name.lower != "" and known.all(other => other.lower != name.lower) { known.push(name) }
