@@ -33,8 +33,9 @@
   the list there.
 - The course file is UTF-8. Its columns may come in any order, and other columns and empty rows are
   ignored.
-- Names that differ only in case are the same name. A course can't have two tees of one name, nor a
-  match two players. A name can't be blank or hold control characters.
+- Names that differ only in case, in invisible characters, or in the kind or number of spaces between
+  their words are the same name. A course can't have two tees of one name, nor a match two players. A
+  name can't be blank or hold control characters.
 - A search ignores case and accents, and a whole name picks that choice even if others contain it.
   Typing in an open menu narrows it, and there a capital matches only a capital.
 - If several names fit, Tab lists them or fills in the start that they share, but never a whole name.

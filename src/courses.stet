@@ -1,6 +1,5 @@
 // Reads the club's file of courses, which is CSV with a row for each tee.
 import csv
-import unicode
 import ./handicap { Difficulty, Par, Rating, Slope, Tenths }
 import ./names
 import ./strokes { StrokeIndexes }
@@ -42,7 +41,7 @@ pub fn read(text: Str) -> List<Course> {
 fn add_tee(edit courses: Map<Text, Course>, row: Row) {
   name = names.read(row.course) else fail BadRow { reason: "the course needs a printable name" }
   tee = read_tee(row)
-  edit course = courses.get_or_insert(unicode.name_key(name), Course { name, tees: [] })
+  edit course = courses.get_or_insert(names.key(name), Course { name, tees: [] })
   if course.tees.any(other => names.are_same(other.name, tee.name)) {
     fail BadRow { reason: "{course.name} already has a tee called {tee.name}" }
   }

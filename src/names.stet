@@ -11,13 +11,24 @@ pub fn read(typed: Str) -> Text? {
 
 fn is_invisible(char: Char) -> Bool { char.is_space() or unicode.is_default_ignorable(char) }
 
-pub fn are_same(a: Str, b: Str) -> Bool { unicode.name_key(a) == unicode.name_key(b) }
+// Returns what names are compared and searched by. It leaves out case, and what a reader can't be
+// expected to see: invisible characters, and the kind and number of spaces between words.
+pub fn key(name: Str) -> Text {
+  var visible = ""
+  for char in name.chars {
+    if not unicode.is_default_ignorable(char) { visible.push_char(char) }
+  }
+
+  unicode.name_key(unicode.words(visible).join(" "))
+}
+
+pub fn are_same(a: Str, b: Str) -> Bool { key(a) == key(b) }
 
 // Returns the position of the name that all of them start with, in any case, if there is one.
 pub fn find_shared_start(names: [Text]) -> Size? {
-  keys = names.map(name => unicode.name_key(name))
-  shortest = try keys.find_min_by(key => key.size)
-  if keys.all(key => key.starts_with(keys[shortest])) { shortest } else { none }
+  keys = names.map(name => key(name))
+  shortest = try keys.find_min_by(each => each.size)
+  if keys.all(each => each.starts_with(keys[shortest])) { shortest } else { none }
 }
 
 expect read(" Seán Ó Sé ") == "Seán Ó Sé"
