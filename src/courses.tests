@@ -28,6 +28,16 @@ test "a file as a spreadsheet saves it" {
   expect read(text)[0].tees[0].difficulty == Difficulty { rating: 72.4, slope: 131, par: 72 }
 }
 
+test "an empty row is ignored, wherever it is and however many cells it has" {
+  empty = each(" ", ",,", ",,,,,", ",,,,,,,,")
+  row = "Heath,White,72.4,131,72,{indexes}\n"
+  expect reasons(each("{header}{row}{empty}\n", "{empty}\n{header}{row}")) == []
+}
+
+test "other columns are ignored, even if two have the same heading" {
+  expect reasons("Yards,yards,{header}3310,3400,Heath,White,72.4,131,72,{indexes}\n") == []
+}
+
 test "a tee is refused unless its stroke indexes are 1 to 18, once each" {
   rule = "line 2: the stroke indexes must use each of 1 to 18 once, but"
   expect refusal("Heath,White,72.4,131,72,{indexes.replace("15", "7").replace("18", "19")}")
