@@ -1,3 +1,5 @@
+import random
+
 const header = "course,tee,rating,slope,par,stroke indexes\n"
 const indexes = "7 3 15 1 11 17 5 13 9 8 16 2 12 6 18 4 14 10"
 
@@ -36,6 +38,40 @@ test "an empty row is ignored, wherever it is and however many cells it has" {
 
 test "other columns are ignored, even if two have the same heading" {
   expect reasons("Yards,yards,{header}3310,3400,Heath,White,72.4,131,72,{indexes}\n") == []
+}
+
+// Adds other columns and empty rows anywhere. Returns the file and the line of its last tee.
+fn clutter(edit rng: random.Rng, take rows: List<List<Text>>) -> (Text, Int) {
+  others: List<Text> = ["Yards", "yards", "", " ", "72", "\"Wet, slow\""]
+  for _ in 0..rng.below(5) {
+    at = rng.below(rows[0].size + 1)
+    for edit row in rows { row.insert(at, others[rng.below(others.size)]) }
+  }
+
+  blanks: List<Text> = ["", " ", "\t", "\"\""]
+  var lines = List<Text>(), last_line = 0
+  for at in 0..=rows.size {
+    for _ in 0..rng.below(3) {
+      lines.push(List.filled_by(rng.below(12), _ => blanks[rng.below(blanks.size)]).join(","))
+    }
+
+    if at < rows.size {
+      lines.push(rows[at].join(","))
+      last_line = lines.size
+    }
+  }
+
+  (lines.join(if rng.below(2) == 0 { "\n" } else { "\r\n" }), last_line)
+}
+
+test "other columns and empty rows change nothing but the line numbers" (seed: u64) {
+  plain = header + "Heath,White,72.4,131,72,{indexes}\nMoor,Red,70.2,121,71,{indexes}"
+  var rng = random.new(seed)
+  (good, _) = clutter(edit rng, csv.rows(plain, ','))
+  expect read(good) == read(plain)
+
+  (bad, line) = clutter(edit rng, csv.rows(plain.replace("121", "12"), ','))
+  expect reasons(bad) == ["line {line}: the slope must be a whole number from 55 to 155"]
 }
 
 test "a tee is refused unless its stroke indexes are 1 to 18, once each" {
@@ -92,6 +128,16 @@ test "a file that isn't a list of tees" {
   expect reasons("course,tee\nHeath,White\n")
     == ["rating: there's no column with this name, on line 2"]
   expect refusal("Heath,White,72.4")
+    == "a row has a different number of cells than the header, on line 2"
+}
+
+test "a column that's needed can't be there twice" {
+  expect reasons("Par,{header}73,Heath,White,72.4,131,72,{indexes}\n")
+    == ["two columns have the same name, on line 1"]
+}
+
+test "a row with a cell too many is refused, since its cells may have shifted" {
+  expect refusal("Heath,White,72.4,131,72,{indexes},{each("", "6710")}")
     == "a row has a different number of cells than the header, on line 2"
 }
 
