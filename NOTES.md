@@ -29,8 +29,8 @@
 ## Other rules
 - An index runs from +54.0 to 54.0, in tenths. A minus sign is refused, since it could mean either.
 - A slope runs from 55 to 155, a rating from 40.0 to 110.0, and par from 54 to 108.
-- One bad row refuses the whole course file, and each bad tee is listed with its line. Broken CSV ends
-  the list there.
+- One bad row refuses the whole course file, and each bad tee is listed with its line. Broken CSV, or a
+  row with more or fewer cells than the headings, ends the list there.
 - The course file is UTF-8. Its columns may come in any order, and other columns and empty rows are
   ignored.
 - Names that differ only in case, in invisible characters, or in the kind or number of spaces between

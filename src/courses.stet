@@ -15,19 +15,36 @@ type BadRow { reason: Text }
 // The cells stay as text here, so that a mistake in one can be explained in a golfer's words.
 data Row { course: Text, tee: Text, rating: Text, slope: Text, par: Text, stroke_indexes: Text }
 
-Row is csv.Csv
+// Where each of a Row's cells is in the file, and how many columns the file has in all.
+data Columns {
+  count: Size,
+  course: Size,
+  tee: Size,
+  rating: Size,
+  slope: Size,
+  par: Size,
+  stroke_indexes: Size,
+}
+
+type MissingColumn { heading: Text, line: Size }
+
+MissingColumn is Shown {
+  fn text(self) -> Text { "there's no column headed \"{@heading}\", on line {@line}" }
+}
 
 // One bad row refuses the whole file. If its tee were only left out, typing that tee's name could
 // pick another that's named like it.
 pub fn read(text: Str) -> List<Course> {
   var courses = Map<Text, Course>(), reasons = List<Text>()
   {
-    var reader = csv.named_reader(text, ',')
-    reader.rename_columns(name => name.trim().lower_ascii().replace(" ", "_"))
-    while reader.next() {
-      if reader.row.all(cell => cell.is_blank()) { continue }
-      row = reader.decode<Row>(csv.RecordOptions { trim_cells: true })
-      add_tee(edit courses, row) catch e { reasons.push("line {reader.line}: {e.reason}") }
+    // csv.named_reader would refuse some empty rows, and a repeated heading that isn't needed.
+    var reader = csv.reader(text, ',')
+    if next_filled_row(edit reader) {
+      columns = read_columns(reader)
+      while next_filled_row(edit reader) {
+        row = read_row(reader, columns)
+        add_tee(edit courses, row) catch e { reasons.push("line {reader.line}: {e.reason}") }
+      }
     }
   } catch e {
     reasons.push("{e}")
@@ -36,6 +53,52 @@ pub fn read(text: Str) -> List<Course> {
   if reasons.is_empty() and courses.is_empty() { reasons.push("there are no tees") }
   if not reasons.is_empty() { fail Refused { reasons } }
   courses.values()
+}
+
+// Moves to the next row that isn't empty, and returns false if there's none.
+fn next_filled_row(edit reader: csv.Reader) -> Bool {
+  while reader.next() {
+    if reader.row.any(cell => not cell.is_blank()) { return true }
+  }
+
+  false
+}
+
+fn read_columns(header: csv.Reader) -> Columns {
+  Columns {
+    count: header.row.size,
+    course: find_column(header, "course"),
+    tee: find_column(header, "tee"),
+    rating: find_column(header, "rating"),
+    slope: find_column(header, "slope"),
+    par: find_column(header, "par"),
+    stroke_indexes: find_column(header, "stroke indexes"),
+  }
+}
+
+fn find_column(header: csv.Reader, heading: Str) -> Size {
+  headings = header.row.map(cell => cell.trim().lower_ascii().replace("_", " "))
+  if headings.count(each => each == heading) > 1 {
+    fail csv.ParseError { line: header.line, kind: :duplicate_column }
+  }
+
+  headings.find(heading) else fail MissingColumn { heading, line: header.line }
+}
+
+fn read_row(reader: csv.Reader, columns: Columns) -> Row {
+  if reader.row.size != columns.count {
+    fail csv.ParseError { line: reader.line, kind: :wrong_cell_count }
+  }
+
+  cells = reader.row.map(cell => cell.trim())
+  Row {
+    course: cells[columns.course],
+    tee: cells[columns.tee],
+    rating: cells[columns.rating],
+    slope: cells[columns.slope],
+    par: cells[columns.par],
+    stroke_indexes: cells[columns.stroke_indexes],
+  }
 }
 
 fn add_tee(edit courses: Map<Text, Course>, row: Row) {

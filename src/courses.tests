@@ -125,8 +125,7 @@ test "every bad row is reported" {
 
 test "a file that isn't a list of tees" {
   expect reasons(each("", header)) == ["there are no tees"]
-  expect reasons("course,tee\nHeath,White\n")
-    == ["rating: there's no column with this name, on line 2"]
+  expect reasons("course,tee\nHeath,White\n") == ["there's no column headed \"rating\", on line 1"]
   expect refusal("Heath,White,72.4")
     == "a row has a different number of cells than the header, on line 2"
 }
