@@ -1,0 +1,25 @@
+#!/bin/sh
+# Runs the built program, $PROGRAM, on inputs that are each large in one way. A run takes about a
+# second, but would take minutes if its time grew with the square of the size.
+set -eu
+
+header='course,tee,rating,slope,par,stroke indexes'
+numbers='72.4,131,72,7 3 15 1 11 17 5 13 9 8 16 2 12 6 18 4 14 10'
+
+# repeat COUNT TEXT prints the text that many times, with each & replaced by the count so far.
+repeat() { seq "$1" | sed "s/.*/$2/"; }
+
+# check WHAT EXIT_CODE CARD_COUNT runs the program on courses.csv and answers.
+check() {
+  code=0
+  timeout 30 "$PROGRAM" courses.csv < answers > cards 2> questions || code=$?
+  count=$(grep -c '^Rating' cards || true)
+  if [ "$code" != "$2" ] || [ "$count" != "$3" ]; then
+    echo "$1: exit code $code, $count cards" >&2
+    exit 1
+  fi
+}
+
+printf '%s\n' "$header" "Heath,White,$numbers" > courses.csv
+repeat 6000 'fourball|Ann &|1|Bob &|2|Cat &|3|Dee &|4|heath|white' | tr '|' '\n' > answers
+check 'many players' 0 6000
