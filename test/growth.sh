@@ -23,3 +23,20 @@ check() {
 printf '%s\n' "$header" "Heath,White,$numbers" > courses.csv
 repeat 6000 'fourball|Ann &|1|Bob &|2|Cat &|3|Dee &|4|heath|white' | tr '|' '\n' > answers
 check 'many players' 0 6000
+
+printf '%s\n' singles Ann 1 Bob 2 'Course 7' 'Tee 7' > answers
+{ echo "$header"; repeat 50000 "Course &,Tee 7,$numbers"; } > courses.csv
+check 'many courses' 0 1
+
+{ echo "$header"; repeat 50000 "Course 7,Tee &,$numbers"; } > courses.csv
+check 'many tees at one course' 0 1
+
+{ echo "$header"; repeat 50000 "Course 7,Tee 7,$numbers"; } > courses.csv
+check 'many bad rows' 2 0
+
+others=$(repeat 100000 ',Note &' | tr -d '\n')
+printf '%s\n' "$header$others" "Course 7,Tee 7,$numbers$others" > courses.csv
+check 'many columns' 0 1
+
+printf '%s\n' singles "$(repeat 50000 'A& ' | tr -d '\n')" 1 Bob 2 course tee > answers
+check 'a long name' 0 1
