@@ -58,7 +58,7 @@ fn plain_line(question: Str) -> Text {
   }
 }
 
-fn is_typed_live() -> Bool { Terminal.is_terminal(:input) }
+pub fn is_typed_live() -> Bool { Terminal.is_terminal(:input) }
 
 // Says what's wrong with an answer, and returns if the question can be asked again. In a pipe it
 // can't, since the next line was written for the next question.

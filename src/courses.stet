@@ -10,6 +10,9 @@ pub data Course { name: Text, tees: List<Tee> }
 // All that's wrong with a file, with a line of text for each mistake.
 pub data Refused { reasons: List<Text> }
 
+// A course while the file is being read, with its tees under the keys of their names.
+type DraftCourse { name: Text, tees: Map<Text, Tee> }
+
 type BadRow { reason: Text }
 
 // The cells stay as text here, so that a mistake in one can be explained in a golfer's words.
@@ -35,7 +38,7 @@ MissingColumn is Shown {
 // One bad row refuses the whole file. If its tee were only left out, typing that tee's name could
 // pick another that's named like it.
 pub fn read(text: Str) -> List<Course> {
-  var courses = Map<Text, Course>(), reasons = List<Text>()
+  var courses = Map<Text, DraftCourse>(), reasons = List<Text>()
   {
     // csv.named_reader would refuse some empty rows, and a repeated heading that isn't needed.
     var reader = csv.reader(text, ',')
@@ -52,7 +55,7 @@ pub fn read(text: Str) -> List<Course> {
 
   if reasons.is_empty() and courses.is_empty() { reasons.push("there are no tees") }
   if not reasons.is_empty() { fail Refused { reasons } }
-  courses.values()
+  courses.map((_, course) => Course { name: course.name, tees: course.tees.values() })
 }
 
 // Moves to the next row that isn't empty, and returns false if there's none.
@@ -101,15 +104,16 @@ fn read_row(reader: csv.Reader, columns: Columns) -> Row {
   }
 }
 
-fn add_tee(edit courses: Map<Text, Course>, row: Row) {
+fn add_tee(edit courses: Map<Text, DraftCourse>, row: Row) {
   name = names.read(row.course) else fail BadRow { reason: "the course needs a printable name" }
   tee = read_tee(row)
-  edit course = courses.get_or_insert(names.key(name), Course { name, tees: [] })
-  if course.tees.any(other => names.are_same(other.name, tee.name)) {
+  edit course = courses.get_or_insert(names.key(name), DraftCourse { name, tees: Map() })
+  tee_key = names.key(tee.name)
+  if course.tees.has(tee_key) {
     fail BadRow { reason: "{course.name} already has a tee called {tee.name}" }
   }
 
-  course.tees.push(tee)
+  course.tees[tee_key] = tee
 }
 
 fn read_tee(row: Row) -> Tee {

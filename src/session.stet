@@ -8,16 +8,19 @@ import ./matches { Format, Player }
 import ./names
 
 pub fn run(courses: [Course]) {
-  // Everyone who has been entered in this run, as they were last entered, for Tab to complete.
+  // Everyone who has been entered in this run, as they were last entered, for Tab to complete. It's
+  // searched at each question, so it stays empty in a pipe, which has no Tab and may be very long.
   var known = List<Player>()
   while ask_format() is some(format) {
     var players = List<Player>()
     for _ in 0..format.player_count {
       name = ask_name(players, known)
       index = ask_index(name, known)
-      known.retain(player => not names.are_same(player.name, name))
-      known.push(Player { name, index })
       players.push(Player { name, index })
+      if ask.is_typed_live() {
+        known.retain(player => not names.are_same(player.name, name))
+        known.push(Player { name, index })
+      }
     }
 
     course = courses[ask.pick("Course", courses.map(each => each.name))]
