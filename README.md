@@ -75,11 +75,17 @@ cover the text on either side.
 Proved, for any names and any answer:
 - A course or tee is picked only if its whole name was entered, the search found no other, or it was
   chosen in a menu. If the search finds just one, it's picked without a menu.
+- A menu is given every name that the search found, and no other.
+- A card is made for the course that was picked, and for the tee that was picked at that course.
 
-That proof stops at the search and the menu, and doesn't say that either gives the right answer.
+Those proofs stop at the line editor, the search, the menu and the comparison of two names. They don't
+say that any of those gives the right answer.
 
 Only tested:
 - The search finds every name that fits. It's compared with a plain version, on generated names.
+- Names that differ only in spacing or invisible characters are the same. Every such character is tried.
+- Other columns and empty rows in the course file are ignored, wherever generated files put them.
+- Thousands of piped matches, or of courses or tees, take only seconds.
 - The card shows what was worked out. Every name, number and mark on generated cards is read back.
 - The card is for the players, course and tee that were entered, with allowances of 100% and 90%. Whole
   runs on generated course files are compared with cards that are worked out a second, slower way.

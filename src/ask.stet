@@ -73,6 +73,16 @@ pub fn pick(question: Str, choices: [Text]) -> Size {
     last resolve(choices: choices) returned some(at) and at == result
   }
 
+  // It goes by the line that was typed.
+  claim before resolve(typed, _) {
+    last line(question: question) returned answer and answer == typed
+  }
+
+  // It doesn't ask again once an answer has named a choice.
+  claim before line(_, _) {
+    every resolve(_, _) returned at { at is none }
+  }
+
   loop {
     if resolve(line(question, choices), choices) is some(at) { return at }
   }
@@ -90,6 +100,11 @@ pub fn resolve(typed: Str, choices: [Text]) -> Size? {
   // Nor does it refuse an answer, or ask about one, that can mean only one thing.
   claim if search.candidates(choices, typed) is [only] {
     succeeds and result == only and menu.show never called
+  }
+
+  // A menu offers every name that the search found, and no other.
+  claim before menu.show(_, options) {
+    options == search.candidates(choices, typed).map(at => choices[at])
   }
 
   candidates = search.candidates(choices, typed)

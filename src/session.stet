@@ -2,12 +2,20 @@
 import io
 import ./ask
 import ./card
-import ./courses { Course }
+import ./courses { Course, Tee }
 import ./handicap { Index }
 import ./matches { Format, Player }
 import ./names
 
 pub fn run(courses: [Course]) {
+  // A card is for the course that was last picked, and for a tee that was picked at that course.
+  claim before card.render(_, course_name, tee, _) {
+    last ask_course(courses: courses) returned course
+      and course.name == course_name
+      and last ask_tee(course: course) returned picked
+      and picked == tee
+  }
+
   // Everyone who has been entered in this run, as they were last entered, for Tab to complete. It's
   // searched at each question, so it stays empty in a pipe, which has no Tab and may be very long.
   var known = List<Player>()
@@ -23,8 +31,8 @@ pub fn run(courses: [Course]) {
       }
     }
 
-    course = courses[ask.pick("Course", courses.map(each => each.name))]
-    tee = course.tees[ask.pick("Tee at {course.name}", course.tees.map(each => each.name))]
+    course = ask_course(courses)
+    tee = ask_tee(course)
     io.write_stdout("\n{card.render(format, course.name, tee, players)}\n")
   }
 }
@@ -69,4 +77,21 @@ fn ask_index(name: Str, known: [Player]) -> Index {
     if handicap.read_index(typed.trim()) is some(index) { return index }
     ask.refuse("Write an index like 12.4, up to 54.0, or like +2.3 for a plus handicap.")
   }
+}
+
+fn ask_course(courses: [Course]) -> Course {
+  claim if succeeds {
+    last ask.pick(choices: courses.map(each => each.name)) returned at and courses.get(at) == result
+  }
+
+  courses[ask.pick("Course", courses.map(each => each.name))]
+}
+
+fn ask_tee(course: Course) -> Tee {
+  claim if succeeds {
+    last ask.pick(choices: course.tees.map(each => each.name)) returned at
+      and course.tees.get(at) == result
+  }
+
+  course.tees[ask.pick("Tee at {course.name}", course.tees.map(each => each.name))]
 }
