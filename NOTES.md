@@ -14,6 +14,11 @@
    stroke.
 4. **Can players in one match use different tees?** SPEC.md speaks of "the tee" and "the card's stroke
    index", so the course and tee are picked once for each match, after the players.
+5. **Should typing narrow an open menu?** It does, by extra/prompt's rules and not the search's: a
+   capital matches only a capital, so `OLD` hides Kingsmoor Old, and `ss` doesn't match `ß`. It also
+   takes an answer that was meant for the next question. Someone who types `kings`, Enter, `w`, Enter
+   without looking up, meaning the White tee, has chosen Kingsmoor New. A menu with only the arrow keys
+   would have neither fault, but would be slower for a long list.
 
 ## Rules that must always hold
 1. My playing handicap is the one that my index, the tee and the allowance give.
@@ -38,6 +43,7 @@
   name can't be blank or hold control characters.
 - A search ignores case and accents, and a whole name picks that choice even if others contain it.
   Typing in an open menu narrows it, and there a capital matches only a capital.
+- If there's only one course or tee to pick from, Enter by itself picks it.
 - If several names fit, Tab lists them or fills in the start that they share, but never a whole name.
 - In a fourball, everyone's strokes are counted from the same handicap, so the card doesn't record who
   partners whom.
@@ -47,4 +53,4 @@
 - Ctrl-D ends the input, in a menu as at a question. Between matches, that's the same as `quit`.
 - Nothing is saved. Tab remembers players only until the program ends.
 - The exit code is 1 for a bad piped answer or input that ends within a match, 2 for a bad command line
-  or course file, 3 if input or output fails, and 130 after Ctrl-C.
+  or course file, 3 if the answers can't be read or a card can't be written, and 130 after Ctrl-C.
