@@ -3,7 +3,7 @@ import unicode
 import extra/prompt/tables
 import ./courses { Tee }
 import ./handicap { Difficulty, handicap_text, index_text }
-import ./matches { Entry, Format, Player }
+import ./matches { Competitor, Entry, Format, Player }
 
 const received_mark = "•"
 const given_back_mark = "+"
@@ -14,7 +14,8 @@ table Nine | title: Str | start: Size {
 }
 
 pub fn render(format: Format, course_name: Str, tee: Tee, players: [Player]) -> Text {
-  entries = matches.allocate(format, players, tee.difficulty, tee.stroke_indexes)
+  competitors = players.map(player => Competitor { player, tee })
+  entries = matches.allocate(format, competitors, tee.stroke_indexes)
   [
     heading(format, course_name, tee),
     handicaps(entries),

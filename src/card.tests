@@ -9,6 +9,10 @@ fn white(difficulty: Difficulty, by_hole: [Int]) -> Tee {
   Tee { name: "White", difficulty, stroke_indexes: StrokeIndexes(by_hole) }
 }
 
+fn all_on(tee: Tee, players: [Player]) -> List<Competitor> {
+  players.map(player => Competitor { player, tee })
+}
+
 test "a singles card with a plus handicap" {
   tee = white(Difficulty { rating: 72.4, slope: 131, par: 72 }, odd_out)
   players = [Player { name: "Ann", index: -2.3 }, Player { name: "Seán", index: 17.0 }]
@@ -68,7 +72,7 @@ test "the marks on any card are the strokes that were allocated" (
   tee = white(difficulty, by_hole)
   players = List.filled_by(format.player_count, at => Player { name: "P{at}", index: indexes[at] })
   card = render(format, "Heath", tee, players)
-  for entry in matches.allocate(format, players, difficulty, tee.stroke_indexes) {
+  for entry in matches.allocate(format, all_on(tee, players), tee.stroke_indexes) {
     expect read_marks(card, entry.player.name) == entry.strokes
   }
 }
@@ -86,7 +90,7 @@ const awkward_names: List<Text> = [
 
 fn expect_to_read_back(format: Format, tee: Tee, players: [Player]) {
   card = printed.read_card(render(format, "Heath", tee, players))
-  entries = matches.allocate(format, players, tee.difficulty, tee.stroke_indexes)
+  entries = matches.allocate(format, all_on(tee, players), tee.stroke_indexes)
   Difficulty { rating, slope, par } = tee.difficulty
   (title, allowance) = if format is :singles { ("Singles", 100) } else { ("Fourball", 90) }
   expect card.heading == [

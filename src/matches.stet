@@ -1,5 +1,6 @@
 // Works out what each player in a match receives or gives back.
-import ./handicap { Difficulty, Handicap, Index, Percent }
+import ./courses { Tee }
+import ./handicap { Handicap, Index, Par, Percent }
 import ./strokes { StrokeIndexes }
 
 // The allowances are those that the World Handicap System recommends for match play.
@@ -10,12 +11,21 @@ pub table Format | title: Str | player_count: Int | allowance: Percent {
 
 pub data Player { name: Text, index: Index }
 
+// A player, once their tee has been picked.
+pub data Competitor { player: Player, tee: Tee }
+
 // One player's part of the card. `strokes` has a number for each hole, negative if it's given back.
 pub data Entry {
   player: Player,
+  tee: Tee,
   course_handicap: Handicap,
+  for_par: Int,
   playing_handicap: Handicap,
   strokes: List<Int>,
+}
+
+fn lowest_par(competitors: [Competitor]) -> Par {
+  competitors.map(each => each.tee.difficulty.par).min() else panic("a match has players")
 }
 
 // Returns the handicap that plays without strokes. That's the lowest, unless it's a plus handicap,
@@ -29,23 +39,31 @@ fn baseline(handicaps: [Handicap]) -> Handicap {
 // Returns an entry for each player, in the same order.
 pub fn allocate(
   format: Format,
-  players: [Player],
-  tee: Difficulty,
+  competitors: [Competitor],
   stroke_indexes: StrokeIndexes,
 ) -> List<Entry> {
-  require players.size == format.player_count
+  require competitors.size == format.player_count
 
   // No player or tee is so extreme that the match can't be worked out.
   claim never panics
 
-  claim result.size == players.size
+  claim result.size == competitors.size
   claim every at, entry in result {
-    entry.player == players[at]
-      and entry.course_handicap == handicap.course_handicap(players[at].index, tee)
+    entry.player == competitors[at].player
+      and entry.tee == competitors[at].tee
+      and entry.course_handicap
+        == handicap.course_handicap(entry.player.index, entry.tee.difficulty)
       and entry.playing_handicap
-        == handicap.playing_handicap(entry.course_handicap, format.allowance)
+        == handicap.playing_handicap(entry.course_handicap, format.allowance) + entry.for_par
       and entry.strokes.size == 18
   }
+
+  // The strokes for par make up the whole difference in par, and the lowest par in play gets none.
+  claim every a in result, b in result {
+    a.for_par - b.for_par == a.tee.difficulty.par - b.tee.difficulty.par
+  }
+
+  claim result.all(entry => entry.for_par >= 0) and result.any(entry => entry.for_par == 0)
 
   // The strokes between any two players add up to the difference in their playing handicaps.
   claim every a in result, b in result {
@@ -92,23 +110,38 @@ pub fn allocate(
   // Nobody receives or gives back more than their own playing handicap.
   claim every entry in result { entry.strokes.sum().abs() <= entry.playing_handicap.abs() }
 
-  // On no hole does a better player get a stroke from a worse one.
+  // On no hole does a better player get a stroke from a worse one. Indexes only compare on one tee.
   claim every a in result, b in result, hole in 0..18 {
-    if a.player.index <= b.player.index { a.strokes[hole] <= b.strokes[hole] }
+    if a.playing_handicap <= b.playing_handicap { a.strokes[hole] <= b.strokes[hole] }
   }
 
-  course = players.map(player => handicap.course_handicap(player.index, tee))
-  playing = course.map(each => handicap.playing_handicap(each, format.allowance))
+  claim every a in result, b in result, hole in 0..18 {
+    if a.tee == b.tee and a.player.index <= b.player.index { a.strokes[hole] <= b.strokes[hole] }
+  }
+
+  count = competitors.size
+  course = competitors.map(each => handicap.course_handicap(each.player.index, each.tee.difficulty))
+  base_par = lowest_par(competitors)
+  for_par = competitors.map(each => each.tee.difficulty.par - base_par)
+  playing: List<Handicap> = List.filled_by(count, at => {
+    handicap.playing_handicap(course[at], format.allowance) + for_par[at]
+  })
+
   base = baseline(playing)
 
   // Saying this first keeps the proof about better players quick.
-  prove every a in 0..players.size, b in 0..players.size {
-    if players[a].index <= players[b].index { playing[a] <= playing[b] }
+  prove every a in 0..count, b in 0..count {
+    if competitors[a].tee == competitors[b].tee
+        and competitors[a].player.index <= competitors[b].player.index {
+      playing[a] <= playing[b]
+    }
   }
 
-  List.filled_by(players.size, at => Entry {
-    player: players[at],
+  List.filled_by(count, at => Entry {
+    player: competitors[at].player,
+    tee: competitors[at].tee,
     course_handicap: course[at],
+    for_par: for_par[at],
     playing_handicap: playing[at],
     strokes: stroke_indexes.allocate(playing[at] - base),
   })
