@@ -3,7 +3,8 @@ import unicode
 import extra/prompt/tables
 import ./courses { Tee }
 import ./handicap { Difficulty, handicap_text, index_text }
-import ./matches { Competitor, Entry, Format, Player }
+import ./matches { Competitor, Entry, Format }
+import ./strokes { StrokeIndexes }
 
 const received_mark = "•"
 const given_back_mark = "+"
@@ -13,14 +14,20 @@ table Nine | title: Str | start: Size {
   back     | "In"       | 9
 }
 
-pub fn render(format: Format, course_name: Str, tee: Tee, players: [Player]) -> Text {
-  competitors = players.map(player => Competitor { player, tee })
-  entries = matches.allocate(format, competitors, tee.stroke_indexes)
+// `source` is the tee whose stroke indexes serve the whole match.
+pub fn render(format: Format, course_name: Str, competitors: [Competitor], source: Tee) -> Text {
+  entries = matches.allocate(format, competitors, source.stroke_indexes)
+  tees = matches.tees_in_play(competitors)
+  top = if tees is [only] {
+    [heading(format, course_name, only), handicaps(entries)]
+  } else {
+    [mixed_heading(format, course_name, tees, source), mixed_handicaps(entries)]
+  }
+
   [
-    heading(format, course_name, tee),
-    handicaps(entries),
-    grid(:front, tee, entries),
-    grid(:back, tee, entries),
+    top.join("\n"),
+    grid(:front, source.stroke_indexes, entries),
+    grid(:back, source.stroke_indexes, entries),
     "{received_mark} a stroke received   {given_back_mark} a stroke given back\n",
   ].join("\n")
 }
@@ -29,6 +36,16 @@ fn heading(format: Format, course_name: Str, tee: Tee) -> Text {
   Difficulty { rating, slope, par } = tee.difficulty
   "{format.title} at {course_name}, {tee.name} tee\n"
     + "Rating {rating}, slope {slope}, par {par}, allowance {format.allowance}%\n"
+}
+
+fn mixed_heading(format: Format, course_name: Str, tees: [Tee], source: Tee) -> Text {
+  var text = "{format.title} at {course_name}, mixed tees\n"
+  for tee in tees {
+    Difficulty { rating, slope, par } = tee.difficulty
+    text.add("{tee.name} tee: rating {rating}, slope {slope}, par {par}\n")
+  }
+
+  text + "Allowance {format.allowance}%, stroke indexes from {source.name}\n"
 }
 
 fn handicaps(entries: [Entry]) -> Text {
@@ -46,16 +63,35 @@ fn handicaps(entries: [Entry]) -> Text {
   unicode.format_table(rows, [:left, :right, :right, :right, :left])
 }
 
+fn mixed_handicaps(entries: [Entry]) -> Text {
+  var rows: List<List<Text>> = [
+    ["Player", "Tee", "Index", "Course", "For par", "Playing", "Strokes"],
+  ]
+  for entry in entries {
+    rows.push([
+      entry.player.name,
+      entry.tee.name,
+      index_text(entry.player.index),
+      handicap_text(entry.course_handicap),
+      "{entry.for_par}",
+      handicap_text(entry.playing_handicap),
+      total_text(entry.strokes.sum()),
+    ])
+  }
+
+  unicode.format_table(rows, [:left, :left, :right, :right, :right, :right, :left])
+}
+
 fn total_text(total: Int) -> Text {
   if total > 0 { "receives {total}" } else if total < 0 { "gives back {-total}" } else { "none" }
 }
 
-fn grid(nine: Nine, tee: Tee, entries: [Entry]) -> Text {
+fn grid(nine: Nine, stroke_indexes: StrokeIndexes, entries: [Entry]) -> Text {
   start = nine.start
   end = start + 9
   var rows = [
     row("Hole", List.filled_by(9, at => "{start + at + 1}".pad_start(2)), nine.title.pad_start(3)),
-    row("Stroke index", tee.stroke_indexes.by_hole[start..end].map(index => "{index}"), ""),
+    row("Stroke index", stroke_indexes.by_hole[start..end].map(index => "{index}"), ""),
   ] + entries.map(entry => player_row(entry.player.name, entry.strokes[start..end]))
 
   align: List<unicode.Align> = [:left] + List.filled(10, unicode.Align.right)

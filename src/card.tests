@@ -1,5 +1,6 @@
 import random
 import ./handicap { Index }
+import ./matches { Player }
 import ./printed
 import ./strokes { StrokeIndexes }
 
@@ -16,7 +17,7 @@ fn all_on(tee: Tee, players: [Player]) -> List<Competitor> {
 test "a singles card with a plus handicap" {
   tee = white(Difficulty { rating: 72.4, slope: 131, par: 72 }, odd_out)
   players = [Player { name: "Ann", index: -2.3 }, Player { name: "Seán", index: 17.0 }]
-  expect render(:singles, "Heath", tee, players) == """
+  expect render(:singles, "Heath", all_on(tee, players), tee) == """
     Singles at Heath, White tee
     Rating 72.4, slope 131, par 72, allowance 100%
 
@@ -71,7 +72,7 @@ test "the marks on any card are the strokes that were allocated" (
   rng.shuffle(edit by_hole)
   tee = white(difficulty, by_hole)
   players = List.filled_by(format.player_count, at => Player { name: "P{at}", index: indexes[at] })
-  card = render(format, "Heath", tee, players)
+  card = render(format, "Heath", all_on(tee, players), tee)
   for entry in matches.allocate(format, all_on(tee, players), tee.stroke_indexes) {
     expect read_marks(card, entry.player.name) == entry.strokes
   }
@@ -89,7 +90,7 @@ const awkward_names: List<Text> = [
 ]
 
 fn expect_to_read_back(format: Format, tee: Tee, players: [Player]) {
-  card = printed.read_card(render(format, "Heath", tee, players))
+  card = printed.read_card(render(format, "Heath", all_on(tee, players), tee))
   entries = matches.allocate(format, all_on(tee, players), tee.stroke_indexes)
   Difficulty { rating, slope, par } = tee.difficulty
   (title, allowance) = if format is :singles { ("Singles", 100) } else { ("Fourball", 90) }
@@ -107,9 +108,13 @@ fn expect_to_read_back(format: Format, tee: Tee, players: [Player]) {
     total: entry.strokes.sum(),
   })
 
+  expect_grids(card, tee, entries)
+}
+
+fn expect_grids(card: printed.Card, source: Tee, entries: [Entry]) {
   expect (card.front.title, card.back.title) == ("Out", "In")
   expect card.front.holes + card.back.holes == List.filled_by(18, at => at + 1)
-  expect card.front.stroke_indexes + card.back.stroke_indexes == tee.stroke_indexes.by_hole
+  expect card.front.stroke_indexes + card.back.stroke_indexes == source.stroke_indexes.by_hole
   for (grid, start) in [(card.front, 0), (card.back, 9)] {
     expect grid.rows == entries.map(entry => printed.Row {
       name: entry.player.name,
@@ -139,4 +144,57 @@ test "the cards with the most strokes read back" {
   indexes: [Index; 4] = [-54.0, 54.0, 0.0, -0.1]
   players = List.filled_by(format.player_count, at => Player { name: "P{at}", index: indexes[at] })
   expect_to_read_back(format, white(Difficulty { rating, slope: 155, par }, odd_out), players)
+}
+
+test "a card for mixed tees has a line for each tee, in the order first picked" {
+  back = white(Difficulty { rating: 72.4, slope: 131, par: 72 }, odd_out)
+  red = Tee { ..back, name: "Red", difficulty: Difficulty { rating: 73.0, slope: 128, par: 73 } }
+  competitors = [
+    Competitor { player: Player { name: "Ann", index: -3.0 }, tee: red },
+    Competitor { player: Player { name: "Bob", index: 2.0 }, tee: back },
+    Competitor { player: Player { name: "Cy", index: 14.0 }, tee: red },
+    Competitor { player: Player { name: "Di", index: 0.0 }, tee: back },
+  ]
+  expect render(:fourball, "Heath", competitors, back).lines()[..11] == [
+    "Fourball at Heath, mixed tees",
+    "Red tee: rating 73.0, slope 128, par 73",
+    "White tee: rating 72.4, slope 131, par 72",
+    "Allowance 90%, stroke indexes from White",
+    "",
+    "Player  Tee    Index  Course  For par  Playing  Strokes",
+    "Ann     Red     +3.0      +3        1       +2  gives back 2",
+    "Bob     White    2.0       3        0        3  receives 3",
+    "Cy      Red     14.0      16        1       15  receives 15",
+    "Di      White    0.0       0        0        0  none",
+    "",
+  ]
+}
+
+test "every player and hole on a card for mixed tees reads back" (
+  format: Format,
+  drawn: [(Index, Difficulty); 4],
+  seed: u64,
+) {
+  var by_hole = odd_out, names = awkward_names, rng = random.new(seed)
+  rng.shuffle(edit names)
+  var competitors = List<Competitor>()
+  for at, (index, difficulty) in drawn[..format.player_count] {
+    rng.shuffle(edit by_hole)
+    tee = Tee { name: names[at + 1], difficulty, stroke_indexes: StrokeIndexes(by_hole) }
+    competitors.push(Competitor { player: Player { name: names[at], index }, tee })
+  }
+
+  source = competitors[rng.below(competitors.size)].tee
+  card = printed.read_card(render(format, "Heath", competitors, source))
+  entries = matches.allocate(format, competitors, source.stroke_indexes)
+  expect card.players == entries.map(entry => printed.Summary {
+    name: entry.player.name,
+    index_tenths: entry.player.index.units,
+    course: entry.course_handicap,
+    playing: entry.playing_handicap,
+    total: entry.strokes.sum(),
+    own_tee: printed.OwnTee { name: entry.tee.name, for_par: entry.for_par },
+  })
+
+  expect_grids(card, source, entries)
 }

@@ -24,6 +24,16 @@ pub data Entry {
   strokes: List<Int>,
 }
 
+// Returns each tee that somebody plays, once, in the order first picked.
+pub fn tees_in_play(competitors: [Competitor]) -> List<Tee> {
+  claim every competitor in competitors { result.has(competitor.tee) }
+  claim every tee in result { competitors.any(each => each.tee == tee) }
+
+  var tees = List<Tee>()
+  for competitor in competitors { tees.push_unique(competitor.tee) }
+  tees
+}
+
 fn lowest_par(competitors: [Competitor]) -> Par {
   competitors.map(each => each.tee.difficulty.par).min() else panic("a match has players")
 }

@@ -4,7 +4,17 @@ import unicode
 pub data Card { heading: List<Text>, players: List<Summary>, front: Grid, back: Grid }
 
 // A player's line above the grids. A plus handicap and strokes given back are negative.
-pub data Summary { name: Text, index_tenths: Int, course: Int, playing: Int, total: Int }
+pub data Summary {
+  name: Text,
+  index_tenths: Int,
+  course: Int,
+  playing: Int,
+  total: Int,
+  own_tee: OwnTee? = none,
+}
+
+// The two columns that only a card for mixed tees has.
+pub data OwnTee { name: Text, for_par: Int }
 
 pub data Grid { holes: List<Int>, title: Text, stroke_indexes: List<Int>, rows: List<Row> }
 pub data Row { name: Text, strokes: List<Int>, subtotal: Int }
@@ -13,10 +23,17 @@ pub fn read_card(text: Str) -> Card {
   [heading, players, front, back, key] =
     text.trim().split_text("\n\n") else panic("a card has five parts")
   expect key == "• a stroke received   + a stroke given back"
-  expect players.lines()[0].words().list() == ["Player", "Index", "Course", "Playing", "Strokes"]
+  is_mixed = heading.lines()[0].ends_with(", mixed tees")
+  expect read_cells(players.lines()[0]).join("|")
+    == if is_mixed {
+      "Player|Tee|Index|Course|For par|Playing|Strokes"
+    } else {
+      "Player|Index|Course|Playing|Strokes"
+    }
+
   Card {
     heading: heading.lines().map(line => copy line),
-    players: players.lines()[1..].map(line => read_summary(line)),
+    players: players.lines()[1..].map(line => read_summary(line, is_mixed)),
     front: read_grid(front),
     back: read_grid(back),
   }
@@ -29,8 +46,17 @@ fn read_number(cell: Str) -> Int {
   if cell.starts_with("+") { -digits } else { digits }
 }
 
-fn read_summary(line: Str) -> Summary {
-  cells = line.split_text("  ").map(cell => cell.trim()).filter(cell => not cell.is_empty())
+fn read_cells(line: Str) -> List<Str> {
+  line.split_text("  ").map(cell => cell.trim()).filter(cell => not cell.is_empty())
+}
+
+fn read_summary(line: Str, is_mixed: Bool) -> Summary {
+  var cells = read_cells(line), own_tee: OwnTee? = none
+  if is_mixed {
+    for_par = read_number(cells.remove(4))
+    own_tee = OwnTee { name: cells.remove(1), for_par }
+  }
+
   [name, index, course, playing, total] = cells else panic("not a player's line: {line}")
   expect index.last_bytes(2).starts_with(".")
   Summary {
@@ -39,6 +65,7 @@ fn read_summary(line: Str) -> Summary {
     course: read_number(course),
     playing: read_number(playing),
     total: read_total(total),
+    own_tee,
   }
 }
 

@@ -4,16 +4,17 @@ import ./ask
 import ./card
 import ./courses { Course, Tee }
 import ./handicap { Index }
-import ./matches { Format, Player }
+import ./matches { Competitor, Format, Player }
 import ./names
 
 pub fn run(courses: [Course]) {
   // A card is for the course that was last picked, and for a tee that was picked at that course.
-  claim before card.render(_, course_name, tee, _) {
+  claim before card.render(_, course_name, competitors, source) {
     last ask_course(courses: courses) returned course
       and course.name == course_name
       and last ask_tee(course: course) returned picked
-      and picked == tee
+      and picked == source
+      and competitors.all(each => each.tee == picked)
   }
 
   // Everyone who has been entered in this run, as they were last entered, for Tab to complete. It's
@@ -33,7 +34,8 @@ pub fn run(courses: [Course]) {
 
     course = ask_course(courses)
     tee = ask_tee(course)
-    io.write_stdout("\n{card.render(format, course.name, tee, players)}\n")
+    competitors = players.map(player => Competitor { player, tee })
+    io.write_stdout("\n{card.render(format, course.name, competitors, tee)}\n")
   }
 }
 
