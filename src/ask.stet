@@ -88,6 +88,40 @@ pub fn pick(question: Str, choices: [Text]) -> Size {
   }
 }
 
+// Like `pick`, but returns none if the answer is the whole of `word`, and no choice has that name.
+// The word isn't one of the choices, so it never gets in the way of a search, Tab or a menu.
+pub fn pick_or_word(question: Str, choices: [Text], word: Str) -> Size? {
+  claim if succeeds and result is some(picked) {
+    last resolve(choices: choices) returned some(at) and at == picked
+  }
+
+  // It returns none exactly when the word was typed, unless that's the name of a choice.
+  claim if succeeds {
+    last line(question: question) returned answer
+      and (result is none)
+        == (names.are_same(answer, word) and not choices.any(name => names.are_same(name, word)))
+  }
+
+  // It goes by the line that was typed.
+  claim before resolve(typed, _) {
+    last line(question: question) returned answer and answer == typed
+  }
+
+  // It doesn't ask again once an answer has named a choice.
+  claim before line(_, _) {
+    every resolve(_, _) returned at { at is none }
+  }
+
+  loop {
+    typed = line(question, choices)
+    if names.are_same(typed, word) and not choices.any(name => names.are_same(name, word)) {
+      return none
+    }
+
+    if resolve(typed, choices) is some(at) { return at }
+  }
+}
+
 // Returns the position of the choice that was meant, or none if the question has to be asked again.
 pub fn resolve(typed: Str, choices: [Text]) -> Size? {
   // It never guesses. The name was typed whole, is the only one that fits, or was chosen in a menu.

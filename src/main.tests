@@ -37,7 +37,7 @@ test "a singles match, from the questions to the card" with scenarios {
       "Player 2: Bob",
       "Handicap index for Bob: 12.4",
       "Course: heath",
-      "Tee at Heatherdown Links: wh",
+      "Tee at Heatherdown Links (or each): wh",
       "Match (singles, fourball or quit): ",
     ]
     expect run.stdout.lines()[1..7] == [
@@ -71,6 +71,125 @@ test "matches follow one another until quit" with scenarios {
     run = answer("{singles}|{fourball}||q|{singles}")
     expect run.exit_code == 0
     expect run.stdout == answer(singles).stdout + answer(fourball).stdout
+  })
+}
+
+// Ann is on Red and Bob on White, whose stroke indexes differ. One more answer is needed.
+const red_and_white = "singles|Ann|14.0|Bob|10.0|heath|each|red|white|"
+
+fn read_card(answers: Str) -> printed.Card {
+  run = answer(answers)
+  expect run.exit_code == 0
+  printed.read_card(run.stdout)
+}
+
+// Lists the holes on which a player has this many strokes, or gives one back if it's -1.
+fn holes_with(card: printed.Card, player: Int, strokes: Int) -> List<Int> {
+  by_hole = card.front.rows[player].strokes + card.back.rows[player].strokes
+  List.filled_by(18, at => at + 1).filter(hole => by_hole[hole - 1] == strokes)
+}
+
+// Returns each player's course handicap, strokes for par, playing handicap and strokes in all.
+fn workings(card: printed.Card) -> List<(Int, Int, Int, Int)> {
+  card.players.map(player => {
+    tee = player.own_tee else panic("the card isn't for mixed tees")
+    (player.course, tee.for_par, player.playing, player.total)
+  })
+}
+
+test "a mixed match, from the questions to the card" with scenarios {
+  with_tool(() => {
+    run = answer("{red_and_white}red|")
+    expect run.exit_code == 0
+    expect run.stderr.lines()[6..] == [
+      "Tee at Heatherdown Links (or each): each",
+      "Tee for Ann: red",
+      "Tee for Bob: white",
+      "Stroke indexes from: red",
+      "Match (singles, fourball or quit): ",
+    ]
+    expect run.stdout.lines()[1..9] == [
+      "Singles at Heatherdown Links, mixed tees",
+      "Red tee: rating 73.0, slope 128, par 73",
+      "White tee: rating 72.4, slope 131, par 72",
+      "Allowance 100%, stroke indexes from Red",
+      "",
+      "Player  Tee    Index  Course  For par  Playing  Strokes",
+      "Ann     Red     14.0      16        1       17  receives 5",
+      "Bob     White   10.0      12        0       12  none",
+    ]
+    expect holes_with(printed.read_card(run.stdout), 0, 1) == [1, 4, 7, 12, 14]
+    expect holes_with(read_card("{red_and_white}white|"), 0, 1) == [2, 4, 7, 12, 16]
+  })
+}
+
+test "tees with the same stroke indexes need no more questions" with scenarios {
+  with_tool(() => {
+    run = answer("singles|Ann|10.0|Bob|10.0|heath|EACH|white|yellow|")
+    expect run.exit_code == 0
+    expect run.stderr.ends_with("Tee for Bob: yellow\nMatch (singles, fourball or quit): \n")
+    card = printed.read_card(run.stdout)
+    expect card.heading.last() == "Allowance 100%, stroke indexes from White"
+    expect workings(card) == [(12, 0, 12, 3), (9, 0, 9, 0)]
+    expect holes_with(card, 0, 1) == [2, 4, 12]
+  })
+}
+
+test "a fourball from three tees" with scenarios {
+  with_tool(() => {
+    card = read_card("f|Ann|12.4|Bob|8.0|Cy|20.0|Di|30.0|heath|each|red|winter|white|red|red|")
+    expect card.heading == [
+      "Fourball at Heatherdown Links, mixed tees",
+      "Red tee: rating 73.0, slope 128, par 73",
+      "Winter Yellow tee: rating 67.8, slope 118, par 70",
+      "White tee: rating 72.4, slope 131, par 72",
+      "Allowance 90%, stroke indexes from Red",
+    ]
+    expect workings(card) == [(14, 3, 16, 11), (6, 0, 5, 0), (24, 2, 24, 19), (34, 3, 34, 29)]
+    expect holes_with(card, 2, 2) == [4]
+  })
+}
+
+test "strokes for par can leave a plus handicap with nothing to give back" with scenarios {
+  with_tool(() => {
+    card = read_card("singles|Ann|+1.0|Bob|6.0|heath|each|red|winter yellow|red|")
+    expect workings(card) == [(-1, 3, 2, 0), (4, 0, 4, 2)]
+    expect holes_with(card, 0, 0).size == 18
+    expect holes_with(card, 1, 1) == [4, 14]
+  })
+}
+
+test "a plus handicap gives back by the match's stroke indexes, not her tee's" with scenarios {
+  with_tool(() => {
+    card = read_card("singles|Ann|+3.0|Bob|2.0|heath|each|red|white|white|")
+    expect workings(card) == [(-3, 1, -2, -2), (3, 0, 3, 3)]
+    expect holes_with(card, 0, -1) == [6, 15]
+    expect holes_with(card, 1, 1) == [2, 4, 12]
+  })
+}
+
+test "if each player picks the same tee, the card is that tee's own" with scenarios {
+  with_tool(() => {
+    run = answer("singles|Ann|+2.3|Bob|17|heath|each|white|white|")
+    expect run.exit_code == 0
+    expect run.stdout == answer("singles|Ann|+2.3|Bob|17|heath|white|").stdout
+    expect run.stdout.lines()[1..7] == [
+      "Singles at Heatherdown Links, White tee",
+      "Rating 72.4, slope 131, par 72, allowance 100%",
+      "",
+      "Player  Index  Course  Playing  Strokes",
+      "Ann      +2.3      +2       +2  gives back 2",
+      "Bob      17.0      20       20  receives 20",
+    ]
+  })
+}
+
+test "a pipe that ends at any question about mixed tees fails, with no card" with scenarios {
+  answers = red_and_white.trim_suffix(each("", "white|", "red|white|"))
+  with_tool(() => {
+    run = answer(answers)
+    expect (run.exit_code, run.stdout) == (1, "")
+    expect run.stderr.ends_with("\nstrokes: the input ended in the middle of a match\n")
   })
 }
 
@@ -163,14 +282,17 @@ test "a match can't have two players whose names look the same" with scenarios {
   })
 }
 
-table Mistake | answers: Str            | reason: Str {
-  format      | "foursomes|"            | "Nothing matches that. The choices are: singles; fourball; quit"
-  no_name     | "s| |"                  | "A player needs a printable name."
-  same_name   | "s|Ann|1|ann|"          | "ann is already in this match. Add an initial to tell two players apart."
-  index       | "s|Ann|-2|"             | "Write an index like 12.4, up to 54.0, or like +2.3 for a plus handicap."
-  two_courses | "s|A|1|B|2|kings|"      | "That could be any of: Kingsmoor Old; Kingsmoor New"
-  two_tees    | "s|A|1|B|2|heath|yel|"  | "That could be any of: Yellow; Winter Yellow"
-  other_tee   | "s|A|1|B|2|k new|blue|" | "Nothing matches that. The choices are: White; Red"
+table Mistake | answers: Str                            | reason: Str {
+  format      | "foursomes|"                            | "Nothing matches that. The choices are: singles; fourball; quit"
+  no_name     | "s| |"                                  | "A player needs a printable name."
+  same_name   | "s|Ann|1|ann|"                          | "ann is already in this match. Add an initial to tell two players apart."
+  index       | "s|Ann|-2|"                             | "Write an index like 12.4, up to 54.0, or like +2.3 for a plus handicap."
+  two_courses | "s|A|1|B|2|kings|"                      | "That could be any of: Kingsmoor Old; Kingsmoor New"
+  two_tees    | "s|A|1|B|2|heath|yel|"                  | "That could be any of: Yellow; Winter Yellow"
+  other_tee   | "s|A|1|B|2|k new|blue|"                 | "Nothing matches that. The choices are: White; Red"
+  own_tee     | "s|Ann|14.0|Bob|10.0|heath|each|red|w|" | "That could be any of: White; Winter Yellow; Yellow"
+  not_in_play | "s|Ann|14.0|Bob|10.0|heath|each|red|white|yellow|" | "Nothing matches that. The choices are: Red; White"
+  no_source   | "s|A|1|B|2|heath|each|white|red||"      | "That could be any of: White; Red"
 }
 
 test "a pipe stops at its first mistake, with no card" with scenarios {
@@ -303,7 +425,7 @@ test "a menu of only some of the choices returns the one that was chosen" with s
   with_tool(() => {
     app = start_at_course_question()
     press(app, "kings\r", "Kingsmoor New")
-    press(app, "{down}\r", "Tee at Kingsmoor New:")
+    press(app, "{down}\r", "Tee at Kingsmoor New (or each):")
   })
 }
 
@@ -313,7 +435,7 @@ test "an Enter that's pressed twice doesn't choose from a menu that hasn't been 
     app = start_at_course_question()
     open_menu(app, "kings\r")
     expect not becomes_true(1s, () => screen(app).contains("Tee at"))
-    press(app, "{down}\r", "Tee at Kingsmoor New:")
+    press(app, "{down}\r", "Tee at Kingsmoor New (or each):")
   })
 }
 
@@ -323,7 +445,7 @@ test "Enter alone lists every choice, and Esc goes back to typing" with scenario
     press(app, "\r", "Heatherdown Links")
     app.type_text(escape)
     expect becomes_true(1s, () => screen(app).count("Course:") == 2)
-    press(app, "old k\r", "Tee at Kingsmoor Old:")
+    press(app, "old k\r", "Tee at Kingsmoor Old (or each):")
   })
 }
 
@@ -411,7 +533,7 @@ test "a terminal that can't draw a menu asks for more of the name" with scenario
 
     // The simulated terminal echoes no Enter, so on its screen this line is wrapped.
     expect app.terminal_output().contains("That could be any of: Kingsmoor Old; Kingsmoor New")
-    press(app, "kings new\r", "Tee at Kingsmoor New:")
+    press(app, "kings new\r", "Tee at Kingsmoor New (or each):")
   })
 }
 

@@ -8,13 +8,15 @@ import ./matches { Competitor, Format, Player }
 import ./names
 
 pub fn run(courses: [Course]) {
-  // A card is for the course that was last picked, and for a tee that was picked at that course.
+  // A card is for the course that was last picked, for the tees that were picked at that course,
+  // and for the stroke indexes that were settled for those tees.
   claim before card.render(_, course_name, competitors, source) {
     last ask_course(courses: courses) returned course
       and course.name == course_name
-      and last ask_tee(course: course) returned picked
-      and picked == source
-      and competitors.all(each => each.tee == picked)
+      and last ask_tees(course: course) returned picked
+      and picked == competitors
+      and last ask_stroke_index_source(competitors: competitors) returned settled
+      and settled == source
   }
 
   // Everyone who has been entered in this run, as they were last entered, for Tab to complete. It's
@@ -33,9 +35,9 @@ pub fn run(courses: [Course]) {
     }
 
     course = ask_course(courses)
-    tee = ask_tee(course)
-    competitors = players.map(player => Competitor { player, tee })
-    io.write_stdout("\n{card.render(format, course.name, competitors, tee)}\n")
+    competitors = ask_tees(course, players)
+    source = ask_stroke_index_source(competitors)
+    io.write_stdout("\n{card.render(format, course.name, competitors, source)}\n")
   }
 }
 
@@ -89,11 +91,39 @@ fn ask_course(courses: [Course]) -> Course {
   courses[ask.pick("Course", courses.map(each => each.name))]
 }
 
-fn ask_tee(course: Course) -> Tee {
-  claim if succeeds {
-    last ask.pick(choices: course.tees.map(each => each.name)) returned at
-      and course.tees.get(at) == result
+// Returns the players in the same order, each with their tee.
+fn ask_tees(course: Course, players: [Player]) -> List<Competitor> {
+  if ask_shared_tee(course) is some(tee) {
+    return players.map(player => Competitor { player, tee })
   }
 
-  course.tees[ask.pick("Tee at {course.name}", course.tees.map(each => each.name))]
+  var competitors = List<Competitor>()
+  for player in players { competitors.push(ask_own_tee(course, player)) }
+  competitors
+}
+
+// Returns none if each player is to be asked.
+fn ask_shared_tee(course: Course) -> Tee? {
+  if course.tees.size == 1 { return ask_tee("Tee at {course.name}", course.tees) }
+  question = "Tee at {course.name} (or each)"
+  course.tees[try ask.pick_or_word(question, course.tees.map(each => each.name), "each")]
+}
+
+fn ask_own_tee(course: Course, player: Player) -> Competitor {
+  Competitor { player, tee: ask_tee("Tee for {player.name}", course.tees) }
+}
+
+// Returns the tee whose stroke indexes serve the whole match.
+fn ask_stroke_index_source(competitors: [Competitor]) -> Tee {
+  first = competitors[0].tee
+  if competitors.all(each => each.tee.stroke_indexes == first.stroke_indexes) { return first }
+  ask_tee("Stroke indexes from", matches.tees_in_play(competitors))
+}
+
+fn ask_tee(question: Str, tees: [Tee]) -> Tee {
+  claim if succeeds {
+    last ask.pick(choices: tees.map(each => each.name)) returned at and tees.get(at) == result
+  }
+
+  tees[ask.pick(question, tees.map(each => each.name))]
 }
