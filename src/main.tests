@@ -193,6 +193,30 @@ test "a pipe that ends at any question about mixed tees fails, with no card" wit
   })
 }
 
+// A search for "each" would find any of these tees but Red.
+const beach_courses = """
+  course,tee,rating,slope,par,stroke indexes
+  Dunes,Beach,72.4,131,72,1 2 3 4 5 6 7 8 9 10 11 12 13 14 15 16 17 18
+  Dunes,Red,72.4,131,72,1 2 3 4 5 6 7 8 9 10 11 12 13 14 15 16 17 18
+  Park,Red,72.4,131,72,1 2 3 4 5 6 7 8 9 10 11 12 13 14 15 16 17 18
+  Park,Each,72.4,131,72,1 2 3 4 5 6 7 8 9 10 11 12 13 14 15 16 17 18
+  Orchard,Peach,72.4,131,72,1 2 3 4 5 6 7 8 9 10 11 12 13 14 15 16 17 18
+  """
+
+test "each is only the whole word, where it's offered and isn't a tee's name" with scenarios {
+  (answers, title) = each(
+    ("dunes| Each |beach|red|", "Dunes, mixed tees"),
+    ("dunes|eac|", "Dunes, Beach tee"),
+    ("dunes|each|each|each|", "Dunes, Beach tee"),
+    ("park|EACH|", "Park, Each tee"),
+    ("orchard|each|", "Orchard, Peach tee"),
+    ("orchard||", "Orchard, Peach tee"),
+  )
+  with_courses(beach_courses.bytes, () => {
+    expect read_card("s|Ann|1|Bob|9|{answers}").heading[0] == "Singles at {title}"
+  })
+}
+
 fn draw(edit rng: random.Rng, low: Int, high: Int) -> Int { low + rng.below(high - low + 1) }
 
 // The names start and contain one another, and courses have tees of the same name.
@@ -468,6 +492,43 @@ test "at a terminal, a blank or repeated name is asked for again" with scenarios
   })
 }
 
+test "at a terminal, the stroke indexes can only come from a tee in play" with scenarios {
+  with_tool(() => {
+    app = start_command("courses.csv", has_terminal: true)
+    press(app, red_and_white.replace("|", "\r"), "Stroke indexes from:")
+    press(app, "yellow\r", "Nothing matches that. The choices are: Red; White")
+    expect becomes_true(1s, () => screen(app).count("Stroke indexes from:") == 2)
+    open_menu(app, "")
+    expect menu_rows(app) == ["Red", "White"]
+    press(app, "{down}\r", "Allowance 100%, stroke indexes from White")
+  })
+}
+
+test "each isn't in the menu of tees, but can still be typed after Esc or a mistake"
+    with scenarios {
+  with_tool(() => {
+    app = start_at_course_question()
+    press(app, "heath\reac\r", "The choices are: White; Yellow; Red; Winter Yellow")
+    open_menu(app, "")
+    expect menu_rows(app) == ["White", "Yellow", "Red", "Winter Yellow"]
+    app.type_text(escape)
+    expect becomes_true(1s, () => screen(app).count("(or each):") == 3)
+    press(app, "each\r", "Tee for Ann:")
+  })
+}
+
+test "a player's own tee has Tab, a menu and another try" with scenarios {
+  with_tool(() => {
+    app = start_at_course_question()
+    press(app, "heath\reach\rblue\r", "Nothing matches that.")
+    press(app, "wh\t", "Tee for Ann: White")
+    open_menu(app, "\ryel")
+    expect menu_rows(app) == ["Yellow", "Winter Yellow"]
+    press(app, "{down}\r", "Bob     Winter Yellow   12.4      11        0       11  receives 11")
+    expect screen(app).contains("Ann     White           +2.3      +2        2        0  none")
+  })
+}
+
 test "Ctrl-C stops the program, at a question or in a menu" with scenarios {
   is_in_menu = each(false, true)
   with_tool(() => {
@@ -479,6 +540,13 @@ test "Ctrl-C stops the program, at a question or in a menu" with scenarios {
 }
 
 fn open_menu(app: HostProcess, typed: Str) { press(app, "{typed}\r", "Which one?") }
+
+// Returns the names that the open menu shows, without the mark beside the one at the cursor.
+fn menu_rows(app: HostProcess) -> List<Text> {
+  shown = screen(app)
+  (_, some(menu)) = shown.cut_text("Which one?") else panic("no menu is open")
+  menu.trim_end().lines()[1..].map(line => copy line.trim_prefix(">").trim())
+}
 
 // A menu is left in the same way whether or not something has been typed to narrow it.
 type Place = question | menu | narrowed_menu
