@@ -1,6 +1,6 @@
 // Works out a card the slow way that a secretary would, from the rules in README.md, for tests. It
 // shares no code with the program, and has to stay that way.
-import ./printed { Card, Grid, Row, Summary }
+import ./printed { Card, Grid, OwnTee, Row, Summary }
 
 pub data Tee {
   course: Text,
@@ -44,29 +44,54 @@ fn played_off(handicaps: [Int]) -> Int {
   if plus_count == handicaps.size { in_order[plus_count - 1] } else { 0 }
 }
 
-pub fn card(tee: Tee, golfers: [Golfer]) -> Card {
+// Counts down from this tee's par until nobody's is lower.
+fn strokes_for_par(tee: Tee, tees: [Tee]) -> Int {
+  var strokes = 0
+  while tees.any(other => other.par < tee.par - strokes) { strokes += 1 }
+  strokes
+}
+
+fn numbers_text(tee: Tee) -> Text {
+  "{tenths_text(tee.rating_tenths)}, slope {tee.slope}, par {tee.par}"
+}
+
+// `tees` has each golfer's own, and the stroke indexes are those of `source`.
+pub fn card(golfers: [Golfer], tees: [Tee], source: Tee) -> Card {
   (title, allowance) = if golfers.size == 2 { ("Singles", 100) } else { ("Fourball", 90) }
-  course = golfers.map(golfer => {
-    rounded(golfer.index_tenths * tee.slope + (tee.rating_tenths - 10 * tee.par) * 113, 1130)
+  is_mixed = tees.any(tee => tee.name != tees[0].name)
+  course = List.filled_by(golfers.size, at => {
+    tee = tees[at]
+    rounded(golfers[at].index_tenths * tee.slope + (tee.rating_tenths - 10 * tee.par) * 113, 1130)
   })
 
-  playing = course.map(handicap => rounded(handicap * allowance, 100))
+  for_par = tees.map(tee => strokes_for_par(tee, tees))
+  playing = List.filled_by(golfers.size, at => rounded(course[at] * allowance, 100) + for_par[at])
   players = List.filled_by(golfers.size, at => Summary {
     name: golfers[at].name,
     index_tenths: golfers[at].index_tenths,
     course: course[at],
     playing: playing[at],
     total: playing[at] - played_off(playing),
+    own_tee: if is_mixed { OwnTee { name: tees[at].name, for_par: for_par[at] } } else { none },
   })
 
+  var heading = List<Text>()
+  if is_mixed {
+    heading.push("{title} at {source.course}, mixed tees")
+    for at, tee in tees {
+      if not tees[..at].has(tee) { heading.push("{tee.name} tee: rating {numbers_text(tee)}") }
+    }
+
+    heading.push("Allowance {allowance}%, stroke indexes from {source.name}")
+  } else {
+    heading.push("{title} at {source.course}, {source.name} tee")
+    heading.push("Rating {numbers_text(source)}, allowance {allowance}%")
+  }
+
   Card {
-    heading: [
-      "{title} at {tee.course}, {tee.name} tee",
-      "Rating {tenths_text(tee.rating_tenths)}, slope {tee.slope}, par {tee.par}, "
-        + "allowance {allowance}%",
-    ],
-    front: grid("Out", 0, tee, players),
-    back: grid("In", 9, tee, players),
+    heading,
+    front: grid("Out", 0, source, players),
+    back: grid("In", 9, source, players),
     players,
   }
 }

@@ -219,13 +219,14 @@ test "each is only the whole word, where it's offered and isn't a tee's name" wi
 
 fn draw(edit rng: random.Rng, low: Int, high: Int) -> Int { low + rng.below(high - low + 1) }
 
-// The names start and contain one another, and courses have tees of the same name.
+// The names start and contain one another, and courses have tees of the same name. Some tees share
+// their stroke indexes.
 fn draw_tees(edit rng: random.Rng) -> List<by_hand.Tee> {
   var tees = List<by_hand.Tee>()
   for course in ["North", "North West", "Château, Old"] {
-    for name in ["White", "Winter White", "Red"] {
-      var stroke_indexes = List.filled_by(18, at => at + 1)
-      rng.shuffle(edit stroke_indexes)
+    var stroke_indexes = List.filled_by(18, at => at + 1)
+    for name in ["White", "Winter White", "Red", "Blue"] {
+      if rng.below(3) > 0 { rng.shuffle(edit stroke_indexes) }
       par = draw(edit rng, 54, 108)
       rating_tenths = min(10 * par + draw(edit rng, -60, 60), 1100)
       slope = draw(edit rng, 55, 155)
@@ -264,19 +265,42 @@ fn draw_golfers(edit rng: random.Rng) -> List<Golfer> {
   })
 }
 
+// Adds the answers that pick a course and tees, and returns the card that they should give.
+fn draw_card(
+  edit rng: random.Rng,
+  edit answers: Text,
+  tees: [by_hand.Tee],
+  golfers: [Golfer],
+) -> printed.Card {
+  tee = tees[rng.below(tees.size)]
+  at_course = tees.filter(other => other.course == tee.course)
+  if at_course.size == 1 or rng.below(2) == 0 {
+    answers.add("{tee.course}|{tee.name}|")
+    return by_hand.card(golfers, golfers.map(_ => tee), tee)
+  }
+
+  own = golfers.map(_ => at_course[rng.below(at_course.size)])
+  answers.add("{tee.course}|each|{own.map(picked => picked.name).join("|")}|")
+  if Set.of(own.map(picked => picked.stroke_indexes)).size == 1 {
+    return by_hand.card(golfers, own, own[0])
+  }
+
+  source = own[rng.below(own.size)]
+  answers.add("{source.name}|")
+  by_hand.card(golfers, own, source)
+}
+
 test "every card of a run is the one that's worked out by hand" (seed: u64) with scenarios {
   var rng = random.new(seed), answers = "", expected = List<printed.Card>()
   tees = draw_tees(edit rng)
-  for _ in 0..5 {
+  for _ in 0..10 {
     golfers = draw_golfers(edit rng)
-    tee = tees[rng.below(tees.size)]
     answers.add(if golfers.size == 2 { "singles|" } else { "fourball|" })
     for golfer in golfers {
       answers.add("{golfer.name}|{tenths_text(golfer.index_tenths)}|")
     }
 
-    answers.add("{tee.course}|{tee.name}|")
-    expected.push(by_hand.card(tee, golfers))
+    expected.push(draw_card(edit rng, edit answers, tees, golfers))
   }
 
   with_courses(draw_file(edit rng, tees).bytes, () => {

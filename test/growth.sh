@@ -13,7 +13,7 @@ repeat() { seq "$1" | sed "s/.*/$2/"; }
 check() {
   code=0
   timeout 30 "$PROGRAM" courses.csv < answers > cards 2> questions || code=$?
-  count=$(grep -c '^Rating' cards || true)
+  count=$(grep -c -e '^Rating' -e '^Allowance' cards || true)
   if [ "$code" != "$2" ] || [ "$count" != "$3" ]; then
     echo "$1: exit code $code, $count cards" >&2
     exit 1
@@ -24,12 +24,22 @@ printf '%s\n' "$header" "Heath,White,$numbers" > courses.csv
 repeat 6000 'fourball|Ann &|1|Bob &|2|Cat &|3|Dee &|4|heath|white' | tr '|' '\n' > answers
 check 'many players' 0 6000
 
+echo "Heath,Red,73.0,128,73,$(seq -s ' ' 18)" >> courses.csv
+repeat 6000 'singles|Ann &|1|Bob &|2|heath|each|red|white|red' | tr '|' '\n' > answers
+check 'many mixed matches' 0 6000
+
 printf '%s\n' singles Ann 1 Bob 2 'Course 7' 'Tee 7' > answers
 { echo "$header"; repeat 50000 "Course &,Tee 7,$numbers"; } > courses.csv
 check 'many courses' 0 1
 
 { echo "$header"; repeat 50000 "Course 7,Tee &,$numbers"; } > courses.csv
 check 'many tees at one course' 0 1
+
+echo "Course 7,Red,73.0,128,73,$(seq -s ' ' 18)" >> courses.csv
+printf '%s\n' fourball A 1 B 2 C 3 D 4 course each 'Tee 7' red 'Tee 50000' 49999 red > answers
+check 'many tees for each player to pick from' 0 1
+
+printf '%s\n' singles Ann 1 Bob 2 'Course 7' 'Tee 7' > answers
 
 { echo "$header"; repeat 50000 "Course 7,Tee 7,$numbers"; } > courses.csv
 check 'many bad rows' 2 0
