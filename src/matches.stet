@@ -38,9 +38,30 @@ fn lowest_par(competitors: [Competitor]) -> Par {
   competitors.map(each => each.tee.difficulty.par).min() else panic("a match has players")
 }
 
+fn Competitor.course_handicap(self) -> Handicap {
+  handicap.course_handicap(@player.index, @tee.difficulty)
+}
+
+fn Competitor.for_par(self, base_par: Par) -> Int { @tee.difficulty.par - base_par }
+
+// The strokes for par are added after the allowance, so that it doesn't reduce them.
+fn Competitor.playing_handicap(self, allowance: Percent, base_par: Par) -> Handicap {
+  require base_par <= @tee.difficulty.par
+
+  handicap.playing_handicap(@course_handicap(), allowance) + @for_par(base_par)
+}
+
 // Returns the handicap that plays without strokes. That's the lowest, unless it's a plus handicap,
 // which has to give strokes back: then it's scratch, or if everyone is plus, the nearest to it.
 fn baseline(handicaps: [Handicap]) -> Handicap {
+  claim if handicaps.all(each => each >= 0) {
+    handicaps.has(result) and handicaps.all(each => each >= result)
+  } else if handicaps.all(each => each < 0) {
+    handicaps.has(result) and handicaps.all(each => each <= result)
+  } else {
+    result == 0
+  }
+
   lowest = handicaps.min() else panic("a match has players")
   highest = handicaps.max() else panic("a match has players")
   if lowest >= 0 { lowest } else { min(highest, 0) }
@@ -130,13 +151,8 @@ pub fn allocate(
   }
 
   count = competitors.size
-  course = competitors.map(each => handicap.course_handicap(each.player.index, each.tee.difficulty))
   base_par = lowest_par(competitors)
-  for_par = competitors.map(each => each.tee.difficulty.par - base_par)
-  playing: List<Handicap> = List.filled_by(count, at => {
-    handicap.playing_handicap(course[at], format.allowance) + for_par[at]
-  })
-
+  playing = competitors.map(each => each.playing_handicap(format.allowance, base_par))
   base = baseline(playing)
 
   // Saying this first keeps the proof about better players quick.
@@ -147,12 +163,59 @@ pub fn allocate(
     }
   }
 
+  prove every each in playing {
+    if each < 0 { each <= base } else { each >= base }
+  }
+
   List.filled_by(count, at => Entry {
     player: competitors[at].player,
     tee: competitors[at].tee,
-    course_handicap: course[at],
-    for_par: for_par[at],
+    course_handicap: competitors[at].course_handicap(),
+    for_par: competitors[at].for_par(base_par),
     playing_handicap: playing[at],
     strokes: stroke_indexes.allocate(playing[at] - base),
   })
+}
+
+// The order in which the players were entered never changes anyone's strokes.
+pub proof fn entry_order_is_ignored(
+  format: Format,
+  one_way: [Competitor],
+  other_way: [Competitor],
+  stroke_indexes: StrokeIndexes,
+) {
+  require one_way.size == format.player_count, other_way.size == format.player_count
+  require is_permutation(one_way, other_way)
+
+  claim every a in 0..one_way.size, b in 0..other_way.size {
+    if one_way[a] == other_way[b] {
+      allocate(format, one_way, stroke_indexes)[a].strokes
+        == allocate(format, other_way, stroke_indexes)[b].strokes
+    }
+  }
+
+  permutation_has_same_items(one_way, other_way)
+  base_par = lowest_par(one_way)
+  prove lowest_par(other_way) == base_par
+  one = one_way.map(each => each.playing_handicap(format.allowance, base_par))
+  other = other_way.map(each => each.playing_handicap(format.allowance, base_par))
+  permutation_map(one_way, other_way, each => each.playing_handicap(format.allowance, base_par))
+  prove is_permutation(one, other)
+  permutation_has_same_items(one, other)
+  prove baseline(one) == baseline(other)
+  ones = allocate(format, one_way, stroke_indexes)
+  others = allocate(format, other_way, stroke_indexes)
+  prove every at in 0..ones.size { ones[at].playing_handicap == one[at] }
+  prove every at in 0..others.size { others[at].playing_handicap == other[at] }
+  prove every at in 0..ones.size {
+    ones[at].strokes == stroke_indexes.allocate(one[at] - baseline(one))
+  }
+
+  prove every at in 0..others.size {
+    others[at].strokes == stroke_indexes.allocate(other[at] - baseline(other))
+  }
+
+  prove every a in 0..one_way.size, b in 0..other_way.size {
+    if one_way[a] == other_way[b] { one[a] == other[b] }
+  }
 }

@@ -93,6 +93,19 @@ fn ask_course(courses: [Course]) -> Course {
 
 // Returns the players in the same order, each with their tee.
 fn ask_tees(course: Course, players: [Player]) -> List<Competitor> {
+  claim if succeeds { result.map(each => each.player) == players }
+
+  // Everyone has the tee that was picked for the match, or else the one picked for them.
+  claim if succeeds {
+    last ask_shared_tee(course: course) returned shared and every competitor in result {
+      if shared is some(tee) {
+        competitor.tee == tee
+      } else {
+        any ask_own_tee(at_course, _) returned own { at_course == course and own == competitor }
+      }
+    }
+  }
+
   if ask_shared_tee(course) is some(tee) {
     return players.map(player => Competitor { player, tee })
   }
@@ -104,17 +117,48 @@ fn ask_tees(course: Course, players: [Player]) -> List<Competitor> {
 
 // Returns none if each player is to be asked.
 fn ask_shared_tee(course: Course) -> Tee? {
+  claim if succeeds {
+    if course.tees.size == 1 {
+      last ask_tee(tees: course.tees) returned tee and result == tee
+    } else {
+      last ask.pick_or_word(
+        choices: course.tees.map(each => each.name),
+        word: "each",
+      ) returned picked
+        and if picked is some(at) {
+          result is not none and course.tees.get(at) == result
+        } else {
+          result is none
+        }
+    }
+  }
+
   if course.tees.size == 1 { return ask_tee("Tee at {course.name}", course.tees) }
   question = "Tee at {course.name} (or each)"
   course.tees[try ask.pick_or_word(question, course.tees.map(each => each.name), "each")]
 }
 
 fn ask_own_tee(course: Course, player: Player) -> Competitor {
+  claim if succeeds {
+    result.player == player and last ask_tee(tees: course.tees) returned tee and result.tee == tee
+  }
+
   Competitor { player, tee: ask_tee("Tee for {player.name}", course.tees) }
 }
 
 // Returns the tee whose stroke indexes serve the whole match.
 fn ask_stroke_index_source(competitors: [Competitor]) -> Tee {
+  claim if succeeds { competitors.any(each => each.tee == result) }
+
+  // If there's only one list in play, nothing is asked. Otherwise it's the secretary who picks.
+  claim if every a in competitors, b in competitors {
+    a.tee.stroke_indexes == b.tee.stroke_indexes
+  } {
+    succeeds and result == competitors[0].tee and ask.line never called
+  } else if succeeds {
+    last ask_tee(tees: matches.tees_in_play(competitors)) returned picked and result == picked
+  }
+
   first = competitors[0].tee
   if competitors.all(each => each.tee.stroke_indexes == first.stroke_indexes) { return first }
   ask_tee("Stroke indexes from", matches.tees_in_play(competitors))

@@ -37,6 +37,9 @@ proof fn adds_up_in_index_order(total: Int) {
 pub fn StrokeIndexes.allocate(self, total: Int) -> List<Int> {
   claim result.size == 18 and result.sum() == total
   claim every a in result, b in result { a - b <= 1 }
+  claim every on_hole in result {
+    if total >= 0 { on_hole >= 0 } else { on_hole <= 0 }
+  }
 
   // A harder hole receives a stroke sooner than an easier one, and gives one back later.
   claim every a in 0..18, b in 0..18 {
