@@ -194,28 +194,23 @@ pub proof fn entry_order_is_ignored(
     }
   }
 
-  permutation_has_same_items(one_way, other_way)
+  // Both orders have the same lowest par, so the same playing handicaps and the same baseline.
   base_par = lowest_par(one_way)
   prove lowest_par(other_way) == base_par
   one = one_way.map(each => each.playing_handicap(format.allowance, base_par))
   other = other_way.map(each => each.playing_handicap(format.allowance, base_par))
   permutation_map(one_way, other_way, each => each.playing_handicap(format.allowance, base_par))
-  prove is_permutation(one, other)
   permutation_has_same_items(one, other)
   prove baseline(one) == baseline(other)
+
+  // A player's strokes depend on the others only through that baseline.
   ones = allocate(format, one_way, stroke_indexes)
   others = allocate(format, other_way, stroke_indexes)
-  prove every at in 0..ones.size { ones[at].playing_handicap == one[at] }
-  prove every at in 0..others.size { others[at].playing_handicap == other[at] }
   prove every at in 0..ones.size {
     ones[at].strokes == stroke_indexes.allocate(one[at] - baseline(one))
   }
 
   prove every at in 0..others.size {
     others[at].strokes == stroke_indexes.allocate(other[at] - baseline(other))
-  }
-
-  prove every a in 0..one_way.size, b in 0..other_way.size {
-    if one_way[a] == other_way[b] { one[a] == other[b] }
   }
 }
