@@ -1,7 +1,7 @@
 # Match Play Stroke Allocator
 
 Sets up singles and fourball golf matches. It turns each player's handicap index into a playing
-handicap for the chosen tee, and prints a card with everyone's dots.
+handicap for the tee that they play, and prints a card with everyone's dots.
 
 ## Running it
 Build it with `stet release -o out/strokes`, and give it your file of courses:
@@ -39,6 +39,30 @@ The card begins like this, and goes on with the back nine:
 
 Take one off your score for each `•`, and add one for each `+`.
 
+## Mixed tees
+At a course with two or more tees, answer the tee question with the whole word `each`, and it asks for
+each player's tee. If the course has a tee named Each, the word picks that tee, so rename it to play
+mixed matches there.
+
+One list of stroke indexes serves the whole match. If the tees in play have different lists, it asks
+which of those tees to take it from. Here Ann plays Red, Bob plays White, and the list is Red's:
+
+    printf '%s\n' singles Ann 14.0 Bob 10.0 heath each red white red | out/strokes courses.csv
+
+The card begins like this, and its grid shows Red's stroke indexes:
+
+    Singles at Heatherdown Links, mixed tees
+    Red tee: rating 73.0, slope 128, par 73
+    White tee: rating 72.4, slope 131, par 72
+    Allowance 100%, stroke indexes from Red
+
+    Player  Tee    Index  Course  For par  Playing  Strokes
+    Ann     Red     14.0      16        1       17  receives 5
+    Bob     White   10.0      12        0       12  none
+
+If the lists are all the same, the card names the first player's tee as their source. If everyone
+picks the same tee, it's the usual card for that tee.
+
 ## The course file
 It's CSV, with a row for each tee and the stroke indexes of holes 1 to 18 in one cell. The courses in
 courses.csv are made up, so replace them with your own.
@@ -47,25 +71,31 @@ courses.csv are made up, so replace them with your own.
     Heatherdown Links,White,72.4,131,72,7 3 15 1 11 17 5 13 9 8 16 2 12 6 18 4 14 10
 
 ## How strokes are worked out
-- The course handicap is index × slope / 113 + rating − par, rounded.
-- The playing handicap is 100% of that in singles and 90% in a fourball, rounded. Halves go up, which
-  is toward scratch for a plus handicap.
+- The course handicap is index × slope / 113 + rating − par, from the player's own tee, rounded.
+- The allowance is 100% of that in singles and 90% in a fourball, rounded. Halves go up, which is toward
+  scratch for a plus handicap.
+- A player then gets a stroke for each one by which their tee's par is above the lowest par in play.
+  That gives the playing handicap, so a +1 who gets three for par plays off 2.
 - Everyone receives the difference from the lowest playing handicap, starting at stroke index 1.
 - If the lowest is a plus handicap, the match is played off scratch, and plus handicaps give strokes
   back, starting at stroke index 18. If everyone is plus, it's played off the one nearest scratch.
 
 ## What's proved, and what's tested
-Proved, for any players and tee within the ranges in NOTES.md:
+Proved, for any players and tees within the ranges in NOTES.md:
 - Working out the handicaps and strokes never crashes.
-- Course and playing handicaps follow the formulas above, for the format's allowance.
+- Course handicaps, strokes for par and playing handicaps follow the formulas above, for each player's
+  own tee and the format's allowance.
 - The strokes between any two players, counting those given back, add up exactly to the difference in
   their playing handicaps.
 - The match is played off the lowest player if nobody is plus, off scratch if only some are, and off
   the one nearest scratch if everyone is. Nobody receives or gives back more than their own playing
   handicap.
 - No hole has more than one stroke more than another, on a player's row or between two players.
-- Strokes are received in stroke-index order. Only a plus handicap gives any back, in reverse order.
-- A player with a better index never gets more strokes on a hole than one with a worse index.
+- Strokes are received in the order of the match's stroke indexes. Only a plus playing handicap gives
+  any back, in reverse order.
+- Whatever their tees, a player with a lower playing handicap never gets more strokes on a hole than
+  one with a higher. On the same tee, nor does a player with a better index.
+- With the same tees and stroke indexes, the order of the players never changes anyone's strokes.
 - A list of stroke indexes is accepted exactly when it uses each number from 1 to 18 once, and no tee
   can exist without such a list.
 
@@ -76,10 +106,14 @@ Proved, for any names and any answer:
 - A course or tee is picked only if its whole name was entered, the search found no other, or it was
   chosen in a menu. If the search finds just one, it's picked without a menu.
 - A menu is given every name that the search found, and no other.
-- A card is made for the course that was picked, and for the tee that was picked at that course.
+- A card is made for the course that was picked. Each player's tee is one that was picked at that
+  course, for everyone or for that player.
+- Where `each` is offered, it's taken exactly when it's the whole answer and no tee has that name.
+- The stroke indexes come from a tee in play. If those tees have one list, nothing is asked. If not,
+  the tee is the one that was picked from among them.
 
 Those proofs stop at the line editor, the search, the menu and the comparison of two names. They don't
-say that any of those gives the right answer.
+say that any of those gives the right answer, or how a question is worded.
 
 Only tested:
 - The search finds every name that fits. It's compared with a plain version, on generated names.
@@ -87,8 +121,9 @@ Only tested:
 - Other columns and empty rows in the course file are ignored, wherever generated files put them.
 - Thousands of piped matches, or of courses or tees, take only seconds.
 - The card shows what was worked out. Every name, number and mark on generated cards is read back.
-- The card is for the players, course and tee that were entered, with allowances of 100% and 90%. Whole
-  runs on generated course files are compared with cards that are worked out a second, slower way.
+- The card is for the players, course, tees and stroke indexes that were entered, with allowances of
+  100% and 90%, and lists each tee once. Whole runs on generated course files, with one tee and with
+  mixed tees, are compared with cards that are worked out a second, slower way.
 - Bad files and answers are refused, and Tab, the menus, Ctrl-C, Ctrl-D and the exit codes work as
   described. These are tried on fixed examples, with a simulated terminal for the keys.
 
