@@ -1,13 +1,24 @@
 # Notes
 
+## Open questions
+1. **Should rule 5 give way when each player goes by their own tee's stroke indexes?** The ticket that
+   added this doesn't mention the rule, but in some fourballs both can't hold. At Heatherdown, a White
+   player who receives 3 has a stroke on hole 2, and a Red player who receives 4 has none there. The
+   rule is kept: in just those matches `each` is refused, and the secretary names a tee. That's about
+   one in five fourballs with two on Red, two on White and handicaps from 5 to 28, and never a singles.
+2. **Should two players on different lists also have to be even with each other?** Rules 3 and 5 are
+   taken as written: 3 is about my own row, and 5 about a strictly lower handicap. So with `each`, two
+   players off the same handicap may have their strokes on different holes, and the gap between two
+   players may be two strokes wider on one hole than on another. Those cards are printed.
+
 ## Rules that must always hold
 1. My playing handicap is the one that my index, my own tee, the allowance and the difference in par
    give.
 2. Over the eighteen holes, the strokes between me and any other player add up exactly to the
    difference in our playing handicaps.
 3. No hole gives me more than one stroke more than any other.
-4. My strokes come in the order of the match's one list of stroke indexes. Only a plus playing
-   handicap gives strokes back, and in reverse order.
+4. My strokes come in the order of the match's one list of stroke indexes, or on a card made with
+   `each`, of my own tee's. Only a plus playing handicap gives strokes back, and in reverse order.
 5. Whatever our tees, a player with a lower playing handicap never gets more strokes than I do on any
    hole. On my own tee, nor does one with a better index.
 6. We never play from a tee unless its stroke indexes use each number from 1 to 18 exactly once.
@@ -16,6 +27,7 @@
    strokes.
 9. If the tees in play have different stroke indexes, the program never chooses between them for the
    secretary.
+10. Whichever list is used, my playing handicap and my total of strokes are the same.
 
 ## Other rules
 - An index runs from +54.0 to 54.0, in tenths. A minus sign is refused, since it could mean either.
@@ -31,11 +43,14 @@
   Typing in an open menu narrows it, and there a capital matches only a capital.
 - If there's only one course or tee to pick from, Enter by itself picks it.
 - If several names fit, Tab lists them or fills in the start that they share, but never a whole name.
-- `each` is only understood whole, and only at the question that offers it. Tab and the menu list just
-  the tees. There it doesn't search, so it no longer picks a tee such as Beach. At a course with one
-  tee, it's searched for like any other answer.
+- `each` is only understood whole, and only at the two questions that offer it. Tab and the menu list
+  just the tees. There it doesn't search, so it doesn't pick a tee such as Beach. At a course with
+  one tee, it's searched for like any other answer.
 - `Stroke indexes from` offers each tee in play once, in the order first picked, and searches no
   others. So with Red and Winter Yellow in play, `yellow` picks Winter Yellow.
+- If `each` would break rule 5, the refusal names the first hole where it would, and two players. On a
+  hole, giving back fewer strokes counts as getting more.
+- A card made with `each` has a row of stroke indexes for every tee in play, even two with one list.
 - Two tees with the same rating, slope and par are still two tees, and get the card for mixed tees.
 - In a fourball, everyone's strokes are counted from the same handicap, so the card doesn't record who
   partners whom.
