@@ -16,7 +16,7 @@ table Nine | title: Str | start: Size {
 
 // `source` is the tee whose stroke indexes serve the whole match.
 pub fn render(format: Format, course_name: Str, competitors: [Competitor], source: Tee) -> Text {
-  entries = matches.allocate(format, competitors, source.stroke_indexes)
+  entries = matches.allocate(format, competitors, :one_tee(source))
   tees = matches.tees_in_play(competitors)
   top = if tees is [only] {
     [heading(format, course_name, only), handicaps(entries)]

@@ -73,7 +73,7 @@ test "the marks on any card are the strokes that were allocated" (
   tee = white(difficulty, by_hole)
   players = List.filled_by(format.player_count, at => Player { name: "P{at}", index: indexes[at] })
   card = render(format, "Heath", all_on(tee, players), tee)
-  for entry in matches.allocate(format, all_on(tee, players), tee.stroke_indexes) {
+  for entry in matches.allocate(format, all_on(tee, players), :one_tee(tee)) {
     expect read_marks(card, entry.player.name) == entry.strokes
   }
 }
@@ -91,7 +91,7 @@ const awkward_names: List<Text> = [
 
 fn expect_to_read_back(format: Format, tee: Tee, players: [Player]) {
   card = printed.read_card(render(format, "Heath", all_on(tee, players), tee))
-  entries = matches.allocate(format, all_on(tee, players), tee.stroke_indexes)
+  entries = matches.allocate(format, all_on(tee, players), :one_tee(tee))
   Difficulty { rating, slope, par } = tee.difficulty
   (title, allowance) = if format is :singles { ("Singles", 100) } else { ("Fourball", 90) }
   expect card.heading == [
@@ -186,7 +186,7 @@ test "every player and hole on a card for mixed tees reads back" (
 
   source = competitors[rng.below(competitors.size)].tee
   card = printed.read_card(render(format, "Heath", competitors, source))
-  entries = matches.allocate(format, competitors, source.stroke_indexes)
+  entries = matches.allocate(format, competitors, :one_tee(source))
   expect card.players == entries.map(entry => printed.Summary {
     name: entry.player.name,
     index_tenths: entry.player.index.units,

@@ -14,6 +14,13 @@ pub data Player { name: Text, index: Index }
 // A player, once their tee has been picked.
 pub data Competitor { player: Player, tee: Tee }
 
+// Whose stroke indexes the players go by: one tee's for the whole match, or each their own tee's.
+pub type Source = one_tee(Tee) | each_tee
+
+fn Source.list_for(self, own: Tee) -> read StrokeIndexes {
+  if self is :one_tee(tee) { tee.stroke_indexes } else { own.stroke_indexes }
+}
+
 // One player's part of the card. `strokes` has a number for each hole, negative if it's given back.
 pub data Entry {
   player: Player,
@@ -67,12 +74,12 @@ fn baseline(handicaps: [Handicap]) -> Handicap {
   if lowest >= 0 { lowest } else { min(highest, 0) }
 }
 
+spec fn share_a_list(source: Source, a: Entry, b: Entry) -> Bool {
+  source is :one_tee(_) or a.tee.stroke_indexes == b.tee.stroke_indexes
+}
+
 // Returns an entry for each player, in the same order.
-pub fn allocate(
-  format: Format,
-  competitors: [Competitor],
-  stroke_indexes: StrokeIndexes,
-) -> List<Entry> {
+pub fn allocate(format: Format, competitors: [Competitor], source: Source) -> List<Entry> {
   require competitors.size == format.player_count
 
   // No player or tee is so extreme that the match can't be worked out.
@@ -101,15 +108,26 @@ pub fn allocate(
     a.strokes.sum() - b.strokes.sum() == a.playing_handicap - b.playing_handicap
   }
 
-  // No hole gets more than one stroke more than another, on a player's row or between two players.
+  // No hole gets more than one stroke more than another, on a player's row or between two players
+  // who go by the same list.
   claim every entry in result, x in entry.strokes, y in entry.strokes { x - y <= 1 }
   claim every a in result, b in result, x in 0..18, y in 0..18 {
-    (a.strokes[x] - b.strokes[x]) - (a.strokes[y] - b.strokes[y]) <= 1
+    if share_a_list(source, a, b) {
+      (a.strokes[x] - b.strokes[x]) - (a.strokes[y] - b.strokes[y]) <= 1
+    }
   }
 
   // A harder hole receives a stroke sooner than an easier one, and gives one back later.
   claim every entry in result, x in 0..18, y in 0..18 {
-    if stroke_indexes.by_hole[x] < stroke_indexes.by_hole[y] {
+    if source is :one_tee(tee) and tee.stroke_indexes.by_hole[x] < tee.stroke_indexes.by_hole[y] {
+      entry.strokes[x] >= entry.strokes[y]
+    }
+  }
+
+  // With each tee's stroke indexes, it's the player's own tee that says which hole is harder.
+  claim every entry in result, x in 0..18, y in 0..18 {
+    if source is :each_tee
+        and entry.tee.stroke_indexes.by_hole[x] < entry.tee.stroke_indexes.by_hole[y] {
       entry.strokes[x] >= entry.strokes[y]
     }
   }
@@ -141,9 +159,12 @@ pub fn allocate(
   // Nobody receives or gives back more than their own playing handicap.
   claim every entry in result { entry.strokes.sum().abs() <= entry.playing_handicap.abs() }
 
-  // On no hole does a better player get a stroke from a worse one. Indexes only compare on one tee.
+  // On no hole does a better player get a stroke from a worse one who goes by the same list.
+  // Indexes only compare on one tee.
   claim every a in result, b in result, hole in 0..18 {
-    if a.playing_handicap <= b.playing_handicap { a.strokes[hole] <= b.strokes[hole] }
+    if share_a_list(source, a, b) and a.playing_handicap <= b.playing_handicap {
+      a.strokes[hole] <= b.strokes[hole]
+    }
   }
 
   claim every a in result, b in result, hole in 0..18 {
@@ -173,7 +194,7 @@ pub fn allocate(
     course_handicap: competitors[at].course_handicap(),
     for_par: competitors[at].for_par(base_par),
     playing_handicap: playing[at],
-    strokes: stroke_indexes.allocate(playing[at] - base),
+    strokes: source.list_for(competitors[at].tee).allocate(playing[at] - base),
   })
 }
 
@@ -182,15 +203,14 @@ pub proof fn entry_order_is_ignored(
   format: Format,
   one_way: [Competitor],
   other_way: [Competitor],
-  stroke_indexes: StrokeIndexes,
+  source: Source,
 ) {
   require one_way.size == format.player_count, other_way.size == format.player_count
   require is_permutation(one_way, other_way)
 
   claim every a in 0..one_way.size, b in 0..other_way.size {
     if one_way[a] == other_way[b] {
-      allocate(format, one_way, stroke_indexes)[a].strokes
-        == allocate(format, other_way, stroke_indexes)[b].strokes
+      allocate(format, one_way, source)[a].strokes == allocate(format, other_way, source)[b].strokes
     }
   }
 
@@ -204,13 +224,13 @@ pub proof fn entry_order_is_ignored(
   prove baseline(one) == baseline(other)
 
   // A player's strokes depend on the others only through that baseline.
-  ones = allocate(format, one_way, stroke_indexes)
-  others = allocate(format, other_way, stroke_indexes)
+  ones = allocate(format, one_way, source)
+  others = allocate(format, other_way, source)
   prove every at in 0..ones.size {
-    ones[at].strokes == stroke_indexes.allocate(one[at] - baseline(one))
+    ones[at].strokes == source.list_for(one_way[at].tee).allocate(one[at] - baseline(one))
   }
 
   prove every at in 0..others.size {
-    others[at].strokes == stroke_indexes.allocate(other[at] - baseline(other))
+    others[at].strokes == source.list_for(other_way[at].tee).allocate(other[at] - baseline(other))
   }
 }

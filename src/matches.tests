@@ -5,13 +5,14 @@ import ./handicap { Difficulty }
 const neutral = Difficulty { rating: 72.0, slope: 113, par: 72 }
 
 // Hole n has stroke index n.
-fn in_order() -> StrokeIndexes { StrokeIndexes(List.filled_by(18, hole => hole + 1)) }
+fn plain_tee(difficulty: Difficulty) -> Tee {
+  Tee { name: "", difficulty, stroke_indexes: StrokeIndexes(List.filled_by(18, hole => hole + 1)) }
+}
+
+fn in_order() -> Source { :one_tee(plain_tee(neutral)) }
 
 fn competitor(index: Index, difficulty: Difficulty) -> Competitor {
-  Competitor {
-    player: Player { name: "", index },
-    tee: Tee { name: "", difficulty, stroke_indexes: in_order() },
-  }
+  Competitor { player: Player { name: "", index }, tee: plain_tee(difficulty) }
 }
 
 fn entries(format: Format, indexes: [Index]) -> List<Entry> {
@@ -88,15 +89,66 @@ test "the players and tees that are furthest apart" {
   expect singles.map(entry => entry.strokes.sum()) == [-88, 76 + 54]
 }
 
+fn on_list(index: Index, difficulty: Difficulty, by_hole: [Int]) -> Competitor {
+  Competitor {
+    player: Player { name: "", index },
+    tee: Tee { name: "", difficulty, stroke_indexes: StrokeIndexes(by_hole) },
+  }
+}
+
+// Hole 18 has stroke index 1, and hole 1 has 18.
+fn on_reversed(index: Index) -> Competitor {
+  on_list(index, neutral, List.filled_by(18, hole => 18 - hole))
+}
+
+test "with each tee's stroke indexes, a player receives and gives back by their own" {
+  competitors = [
+    competitor(-2.0, neutral),
+    on_reversed(-1.0),
+    competitor(2.0, neutral),
+    on_reversed(3.0),
+  ]
+  expect allocate(:fourball, competitors, :each_tee).map(entry => entry.strokes) == [
+    [0, 0, 0, 0, 0, 0, 0, 0, 0, 0, 0, 0, 0, 0, 0, 0, -1, -1],
+    [-1, 0, 0, 0, 0, 0, 0, 0, 0, 0, 0, 0, 0, 0, 0, 0, 0, 0],
+    [1, 1, 0, 0, 0, 0, 0, 0, 0, 0, 0, 0, 0, 0, 0, 0, 0, 0],
+    [0, 0, 0, 0, 0, 0, 0, 0, 0, 0, 0, 0, 0, 0, 0, 1, 1, 1],
+  ]
+}
+
+fn on_any_lists(edit rng: random.Rng, drawn: [(Index, Difficulty)]) -> List<Competitor> {
+  var competitors = List<Competitor>(), by_hole = List.filled_by(18, hole => hole + 1)
+  for (index, difficulty) in drawn {
+    rng.shuffle(edit by_hole)
+    competitors.push(on_list(index, difficulty, by_hole))
+  }
+
+  competitors
+}
+
+test "with each tee's stroke indexes, my entry is the one I'd have if my tee were named" (
+  format: Format,
+  drawn: [(Index, Difficulty); 4],
+  seed: u64,
+) {
+  var rng = random.new(seed)
+  competitors = on_any_lists(edit rng, drawn[..format.player_count])
+  for at, entry in allocate(format, competitors, :each_tee) {
+    expect entry == allocate(format, competitors, :one_tee(entry.tee))[at]
+  }
+}
+
 test "the order of the players changes nobody's entry" (
   format: Format,
   drawn: [(Index, Difficulty); 4],
   seed: u64,
 ) {
-  competitors = drawn[..format.player_count].map(((index, tee)) => competitor(index, tee))
-  var order = List.filled_by(competitors.size, at => at), rng = random.new(seed)
+  var order = List.filled_by(format.player_count, at => at), rng = random.new(seed)
+  competitors = on_any_lists(edit rng, drawn[..format.player_count])
   rng.shuffle(edit order)
-  as_entered = allocate(format, competitors, in_order())
-  expect allocate(format, order.map(at => competitors[at]), in_order())
-    == order.map(at => as_entered[at])
+  for source in [in_order(), Source.each_tee] {
+    as_entered = allocate(format, competitors, source)
+    expect allocate(format, order.map(at => competitors[at]), source)
+      == order.map(at => as_entered[at])
+  }
 }
