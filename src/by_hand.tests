@@ -1,6 +1,6 @@
 // Works out a card the slow way that a secretary would, from the rules in README.md, for tests. It
 // shares no code with the program, and has to stay that way.
-import ./printed { Card, Grid, OwnTee, Row, Summary }
+import ./printed { Card, Grid, IndexRow, OwnTee, Row, Summary }
 
 pub data Tee {
   course: Text,
@@ -100,7 +100,9 @@ fn grid(title: Str, start: Int, tee: Tee, players: [Summary]) -> Grid {
   Grid {
     holes: List.filled_by(9, at => start + at + 1),
     title,
-    stroke_indexes: tee.stroke_indexes[start..start + 9],
+    index_rows: [
+      IndexRow { label: "Stroke index", stroke_indexes: tee.stroke_indexes[start..start + 9] },
+    ],
     rows: players.map(player => {
       strokes = copy deal(player.total, tee.stroke_indexes)[start..start + 9]
       Row { name: player.name, subtotal: strokes.sum(), strokes }

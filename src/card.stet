@@ -3,8 +3,7 @@ import unicode
 import extra/prompt/tables
 import ./courses { Tee }
 import ./handicap { Difficulty, handicap_text, index_text }
-import ./matches { Competitor, Entry, Format }
-import ./strokes { StrokeIndexes }
+import ./matches { Competitor, Entry, Format, Source }
 
 const received_mark = "•"
 const given_back_mark = "+"
@@ -14,9 +13,8 @@ table Nine | title: Str | start: Size {
   back     | "In"       | 9
 }
 
-// `source` is the tee whose stroke indexes serve the whole match.
-pub fn render(format: Format, course_name: Str, competitors: [Competitor], source: Tee) -> Text {
-  entries = matches.allocate(format, competitors, :one_tee(source))
+pub fn render(format: Format, course_name: Str, competitors: [Competitor], source: Source) -> Text {
+  entries = matches.allocate(format, competitors, source)
   tees = matches.tees_in_play(competitors)
   top = if tees is [only] {
     [heading(format, course_name, only), handicaps(entries)]
@@ -26,8 +24,8 @@ pub fn render(format: Format, course_name: Str, competitors: [Competitor], sourc
 
   [
     top.join("\n"),
-    grid(:front, source.stroke_indexes, entries),
-    grid(:back, source.stroke_indexes, entries),
+    grid(:front, source, tees, entries),
+    grid(:back, source, tees, entries),
     "{received_mark} a stroke received   {given_back_mark} a stroke given back\n",
   ].join("\n")
 }
@@ -38,14 +36,15 @@ fn heading(format: Format, course_name: Str, tee: Tee) -> Text {
     + "Rating {rating}, slope {slope}, par {par}, allowance {format.allowance}%\n"
 }
 
-fn mixed_heading(format: Format, course_name: Str, tees: [Tee], source: Tee) -> Text {
+fn mixed_heading(format: Format, course_name: Str, tees: [Tee], source: Source) -> Text {
   var text = "{format.title} at {course_name}, mixed tees\n"
   for tee in tees {
     Difficulty { rating, slope, par } = tee.difficulty
     text.add("{tee.name} tee: rating {rating}, slope {slope}, par {par}\n")
   }
 
-  text + "Allowance {format.allowance}%, stroke indexes from {source.name}\n"
+  source_name: Str = if source is :one_tee(tee) { tee.name } else { "each tee" }
+  text + "Allowance {format.allowance}%, stroke indexes from {source_name}\n"
 }
 
 fn handicaps(entries: [Entry]) -> Text {
@@ -86,16 +85,25 @@ fn total_text(total: Int) -> Text {
   if total > 0 { "receives {total}" } else if total < 0 { "gives back {-total}" } else { "none" }
 }
 
-fn grid(nine: Nine, stroke_indexes: StrokeIndexes, entries: [Entry]) -> Text {
+fn grid(nine: Nine, source: Source, tees: [Tee], entries: [Entry]) -> Text {
   start = nine.start
   end = start + 9
-  var rows = [
-    row("Hole", List.filled_by(9, at => "{start + at + 1}".pad_start(2)), nine.title.pad_start(3)),
-    row("Stroke index", stroke_indexes.by_hole[start..end].map(index => "{index}"), ""),
-  ] + entries.map(entry => player_row(entry.player.name, entry.strokes[start..end]))
+  index_rows: List<List<Text>> = match source {
+    :one_tee(tee) => [index_row("Stroke index", tee, start)]
+    :each_tee => tees.map(tee => index_row("{tee.name} index", tee, start))
+  }
+
+  holes = List.filled_by(9, at => "{start + at + 1}".pad_start(2))
+  rows = [row("Hole", holes, nine.title.pad_start(3))]
+    + index_rows
+    + entries.map(entry => player_row(entry.player.name, entry.strokes[start..end]))
 
   align: List<unicode.Align> = [:left] + List.filled(10, unicode.Align.right)
   tables.render(rows, tables.Options { align, row_separators: true })
+}
+
+fn index_row(label: Str, tee: Tee, start: Size) -> List<Text> {
+  row(label, tee.stroke_indexes.by_hole[start..start + 9].map(index => "{index}"), "")
 }
 
 fn player_row(name: Str, strokes: [Int]) -> List<Text> {

@@ -17,7 +17,7 @@ fn all_on(tee: Tee, players: [Player]) -> List<Competitor> {
 test "a singles card with a plus handicap" {
   tee = white(Difficulty { rating: 72.4, slope: 131, par: 72 }, odd_out)
   players = [Player { name: "Ann", index: -2.3 }, Player { name: "Seán", index: 17.0 }]
-  expect render(:singles, "Heath", all_on(tee, players), tee) == """
+  expect render(:singles, "Heath", all_on(tee, players), :one_tee(tee)) == """
     Singles at Heath, White tee
     Rating 72.4, slope 131, par 72, allowance 100%
 
@@ -72,7 +72,7 @@ test "the marks on any card are the strokes that were allocated" (
   rng.shuffle(edit by_hole)
   tee = white(difficulty, by_hole)
   players = List.filled_by(format.player_count, at => Player { name: "P{at}", index: indexes[at] })
-  card = render(format, "Heath", all_on(tee, players), tee)
+  card = render(format, "Heath", all_on(tee, players), :one_tee(tee))
   for entry in matches.allocate(format, all_on(tee, players), :one_tee(tee)) {
     expect read_marks(card, entry.player.name) == entry.strokes
   }
@@ -90,7 +90,7 @@ const awkward_names: List<Text> = [
 ]
 
 fn expect_to_read_back(format: Format, tee: Tee, players: [Player]) {
-  card = printed.read_card(render(format, "Heath", all_on(tee, players), tee))
+  card = printed.read_card(render(format, "Heath", all_on(tee, players), :one_tee(tee)))
   entries = matches.allocate(format, all_on(tee, players), :one_tee(tee))
   Difficulty { rating, slope, par } = tee.difficulty
   (title, allowance) = if format is :singles { ("Singles", 100) } else { ("Fourball", 90) }
@@ -108,14 +108,19 @@ fn expect_to_read_back(format: Format, tee: Tee, players: [Player]) {
     total: entry.strokes.sum(),
   })
 
-  expect_grids(card, tee, entries)
+  expect_grids(card, [("Stroke index", tee)], entries)
 }
 
-fn expect_grids(card: printed.Card, source: Tee, entries: [Entry]) {
+// `lists` has the label and the tee of each row of stroke indexes.
+fn expect_grids(card: printed.Card, lists: [(Text, Tee)], entries: [Entry]) {
   expect (card.front.title, card.back.title) == ("Out", "In")
   expect card.front.holes + card.back.holes == List.filled_by(18, at => at + 1)
-  expect card.front.stroke_indexes + card.back.stroke_indexes == source.stroke_indexes.by_hole
   for (grid, start) in [(card.front, 0), (card.back, 9)] {
+    expect grid.index_rows == lists.map(((label, tee)) => printed.IndexRow {
+      label,
+      stroke_indexes: tee.stroke_indexes.by_hole[start..start + 9],
+    })
+
     expect grid.rows == entries.map(entry => printed.Row {
       name: entry.player.name,
       strokes: entry.strokes[start..start + 9],
@@ -155,7 +160,7 @@ test "a card for mixed tees has a line for each tee, in the order first picked" 
     Competitor { player: Player { name: "Cy", index: 14.0 }, tee: red },
     Competitor { player: Player { name: "Di", index: 0.0 }, tee: back },
   ]
-  expect render(:fourball, "Heath", competitors, back).lines()[..11] == [
+  expect render(:fourball, "Heath", competitors, :one_tee(back)).lines()[..11] == [
     "Fourball at Heath, mixed tees",
     "Red tee: rating 73.0, slope 128, par 73",
     "White tee: rating 72.4, slope 131, par 72",
@@ -184,9 +189,20 @@ test "every player and hole on a card for mixed tees reads back" (
     competitors.push(Competitor { player: Player { name: names[at], index }, tee })
   }
 
-  source = competitors[rng.below(competitors.size)].tee
+  named = competitors[rng.below(competitors.size)].tee
+  expect_mixed_to_read_back(format, competitors, :one_tee(named), [("Stroke index", named)])
+  own_lists = competitors.map(each => ("{each.tee.name} index", each.tee))
+  expect_mixed_to_read_back(format, competitors, :each_tee, own_lists)
+}
+
+fn expect_mixed_to_read_back(
+  format: Format,
+  competitors: [Competitor],
+  source: Source,
+  lists: [(Text, Tee)],
+) {
   card = printed.read_card(render(format, "Heath", competitors, source))
-  entries = matches.allocate(format, competitors, :one_tee(source))
+  entries = matches.allocate(format, competitors, source)
   expect card.players == entries.map(entry => printed.Summary {
     name: entry.player.name,
     index_tenths: entry.player.index.units,
@@ -196,5 +212,56 @@ test "every player and hole on a card for mixed tees reads back" (
     own_tee: printed.OwnTee { name: entry.tee.name, for_par: entry.for_par },
   })
 
-  expect_grids(card, source, entries)
+  expect_grids(card, lists, entries)
+}
+
+test "a card by each tee's stroke indexes has a row for each tee" {
+  back = white(Difficulty { rating: 72.4, slope: 131, par: 72 }, odd_out)
+  red = Tee {
+    name: "Red",
+    difficulty: Difficulty { rating: 73.0, slope: 128, par: 73 },
+    stroke_indexes: StrokeIndexes([5, 9, 17, 1, 7, 15, 3, 13, 11, 6, 18, 4, 10, 2, 16, 8, 14, 12]),
+  }
+
+  competitors = [
+    Competitor { player: Player { name: "Ann", index: -3.0 }, tee: red },
+    Competitor { player: Player { name: "Bob", index: 2.0 }, tee: back },
+  ]
+  expect render(:singles, "Heath", competitors, :each_tee) == """
+    Singles at Heath, mixed tees
+    Red tee: rating 73.0, slope 128, par 73
+    White tee: rating 72.4, slope 131, par 72
+    Allowance 100%, stroke indexes from each tee
+
+    Player  Tee    Index  Course  For par  Playing  Strokes
+    Ann     Red     +3.0      +3        1       +2  gives back 2
+    Bob     White    2.0       3        0        3  receives 3
+
+    ┌─────────────┬────┬────┬────┬────┬────┬────┬────┬────┬────┬─────┐
+    │ Hole        │  1 │  2 │  3 │  4 │  5 │  6 │  7 │  8 │  9 │ Out │
+    ├─────────────┼────┼────┼────┼────┼────┼────┼────┼────┼────┼─────┤
+    │ Red index   │  5 │  9 │ 17 │  1 │  7 │ 15 │  3 │ 13 │ 11 │     │
+    ├─────────────┼────┼────┼────┼────┼────┼────┼────┼────┼────┼─────┤
+    │ White index │  7 │  3 │ 15 │  1 │ 11 │ 17 │  5 │ 13 │  9 │     │
+    ├─────────────┼────┼────┼────┼────┼────┼────┼────┼────┼────┼─────┤
+    │ Ann         │    │    │  + │    │    │    │    │    │    │  +1 │
+    ├─────────────┼────┼────┼────┼────┼────┼────┼────┼────┼────┼─────┤
+    │ Bob         │    │  • │    │  • │    │    │    │    │    │   2 │
+    └─────────────┴────┴────┴────┴────┴────┴────┴────┴────┴────┴─────┘
+
+    ┌─────────────┬────┬────┬────┬────┬────┬────┬────┬────┬────┬─────┐
+    │ Hole        │ 10 │ 11 │ 12 │ 13 │ 14 │ 15 │ 16 │ 17 │ 18 │  In │
+    ├─────────────┼────┼────┼────┼────┼────┼────┼────┼────┼────┼─────┤
+    │ Red index   │  6 │ 18 │  4 │ 10 │  2 │ 16 │  8 │ 14 │ 12 │     │
+    ├─────────────┼────┼────┼────┼────┼────┼────┼────┼────┼────┼─────┤
+    │ White index │  8 │ 16 │  2 │ 12 │  6 │ 18 │  4 │ 14 │ 10 │     │
+    ├─────────────┼────┼────┼────┼────┼────┼────┼────┼────┼────┼─────┤
+    │ Ann         │    │  + │    │    │    │    │    │    │    │  +1 │
+    ├─────────────┼────┼────┼────┼────┼────┼────┼────┼────┼────┼─────┤
+    │ Bob         │    │    │  • │    │    │    │    │    │    │   1 │
+    └─────────────┴────┴────┴────┴────┴────┴────┴────┴────┴────┴─────┘
+
+    • a stroke received   + a stroke given back
+
+    """
 }

@@ -16,7 +16,8 @@ pub data Summary {
 // The two columns that only a card for mixed tees has.
 pub data OwnTee { name: Text, for_par: Int }
 
-pub data Grid { holes: List<Int>, title: Text, stroke_indexes: List<Int>, rows: List<Row> }
+pub data Grid { holes: List<Int>, title: Text, index_rows: List<IndexRow>, rows: List<Row> }
+pub data IndexRow { label: Text, stroke_indexes: List<Int> }
 pub data Row { name: Text, strokes: List<Int>, subtotal: Int }
 
 pub fn read_card(text: Str) -> Card {
@@ -88,12 +89,18 @@ fn read_grid(text: Str) -> Grid {
 
   rows = lines.map(line => line[1..line.size - 1].map(cell => cell.trim()))
   expect rows[0].size == 11
-  expect (rows[0][0], rows[1][0], rows[1][10]) == ("Hole", "Stroke index", "")
+  expect rows[0][0] == "Hole"
+
+  // The stroke indexes come before the players, and only they have no total.
+  first_player = 1 + rows.count(row => row[10] == "")
   Grid {
     holes: rows[0][1..10].map(cell => read_number(cell)),
     title: rows[0][10],
-    stroke_indexes: rows[1][1..10].map(cell => read_number(cell)),
-    rows: rows[2..].map(row => Row {
+    index_rows: rows[1..first_player].map(row => IndexRow {
+      label: row[0],
+      stroke_indexes: row[1..10].map(cell => read_number(cell)),
+    }),
+    rows: rows[first_player..].map(row => Row {
       name: row[0],
       strokes: row[1..10].map(cell => read_marks(cell)),
       subtotal: read_number(row[10]),

@@ -16,7 +16,7 @@ pub fn run(courses: [Course]) {
       and last ask_tees(course: course) returned picked
       and picked == competitors
       and last ask_stroke_index_source(competitors: competitors) returned settled
-      and settled == source
+      and source == :one_tee(settled)
   }
 
   // Everyone who has been entered in this run, as they were last entered, for Tab to complete. It's
@@ -37,7 +37,7 @@ pub fn run(courses: [Course]) {
     course = ask_course(courses)
     competitors = ask_tees(course, players)
     source = ask_stroke_index_source(competitors)
-    io.write_stdout("\n{card.render(format, course.name, competitors, source)}\n")
+    io.write_stdout("\n{card.render(format, course.name, competitors, :one_tee(source))}\n")
   }
 }
 
