@@ -198,6 +198,28 @@ pub fn allocate(format: Format, competitors: [Competitor], source: Source) -> Li
   })
 }
 
+// A hole, counted from 0, on which the lower of two playing handicaps has more strokes.
+pub data Upset { hole: Size, lower: Entry, higher: Entry }
+
+// Returns an upset on the first hole that has one. It takes two lists of stroke indexes to make
+// one, as when a hole has index 3 for a player who receives 3, and 9 for a player who receives 4.
+pub fn find_upset(entries: [Entry]) -> Upset? {
+  require entries.all(entry => entry.strokes.size == strokes.holes)
+
+  for hole in 0..strokes.holes {
+    for lower in entries {
+      for higher in entries {
+        if lower.playing_handicap < higher.playing_handicap
+            and lower.strokes[hole] > higher.strokes[hole] {
+          return Upset { hole, lower, higher }
+        }
+      }
+    }
+  }
+
+  none
+}
+
 // The order in which the players were entered never changes anyone's strokes.
 pub proof fn entry_order_is_ignored(
   format: Format,

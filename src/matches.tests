@@ -116,6 +116,35 @@ test "with each tee's stroke indexes, a player receives and gives back by their 
   ]
 }
 
+// Returns the hole's number and the two playing handicaps.
+fn upset_in(format: Format, competitors: [Competitor]) -> (Int, Int, Int)? {
+  upset = try find_upset(allocate(format, competitors, :each_tee))
+  (upset.hole + 1, upset.lower.playing_handicap, upset.higher.playing_handicap)
+}
+
+fn fourball_upset(forward: Index, reversed: Index) -> (Int, Int, Int)? {
+  scratch = competitor(0.0, neutral)
+  upset_in(:fourball, [scratch, competitor(forward, neutral), on_reversed(reversed), scratch])
+}
+
+test "an upset is the first hole on which a lower playing handicap has more strokes" {
+  expect fourball_upset(2.0, 3.0) == (1, 2, 3)
+  expect fourball_upset(3.0, 2.0) == (17, 2, 3)
+  expect fourball_upset(1.0, 19.0) == (1, 1, 17)
+  expect fourball_upset(19.0, 1.0) == (18, 1, 17)
+  expect fourball_upset(1.0, 20.0) is none
+  expect fourball_upset(21.0, 22.0) == (1, 19, 20)
+}
+
+test "giving back on a hole where a lower playing handicap doesn't is an upset" {
+  expect fourball_upset(-2.0, -1.0) == (1, -2, -1)
+  expect fourball_upset(-2.0, 1.0) is none
+}
+
+test "two players off the same handicap aren't an upset, though their holes differ" {
+  expect fourball_upset(3.0, 3.0) is none
+}
+
 fn on_any_lists(edit rng: random.Rng, drawn: [(Index, Difficulty)]) -> List<Competitor> {
   var competitors = List<Competitor>(), by_hole = List.filled_by(18, hole => hole + 1)
   for (index, difficulty) in drawn {
