@@ -105,7 +105,7 @@ test "a mixed match, from the questions to the card" with scenarios {
       "Tee at Heatherdown Links (or each): each",
       "Tee for Ann: red",
       "Tee for Bob: white",
-      "Stroke indexes from: red",
+      "Stroke indexes from (or each): red",
       "Match (singles, fourball or quit): ",
     ]
     expect run.stdout.lines()[1..9] == [
@@ -193,6 +193,93 @@ test "a pipe that ends at any question about mixed tees fails, with no card" wit
   })
 }
 
+test "by each tee's stroke indexes, from the question to the card" with scenarios {
+  with_tool(() => {
+    run = answer("{red_and_white}each|")
+    expect run.exit_code == 0
+    expect run.stderr.lines()[9..]
+      == ["Stroke indexes from (or each): each", "Match (singles, fourball or quit): "]
+    card = printed.read_card(run.stdout)
+    expect card.heading[3] == "Allowance 100%, stroke indexes from each tee"
+    expect workings(card) == [(16, 1, 17, 5), (12, 0, 12, 0)]
+    expect holes_with(card, 0, 1) == [1, 4, 7, 12, 14]
+    expect card.front.index_rows == [
+      printed.IndexRow { label: "Red index", stroke_indexes: [5, 9, 17, 1, 7, 15, 3, 13, 11] },
+      printed.IndexRow { label: "White index", stroke_indexes: [7, 3, 15, 1, 11, 17, 5, 13, 9] },
+    ]
+  })
+}
+
+fn playing_handicaps(card: printed.Card) -> List<Int> { card.players.map(player => player.playing) }
+
+test "with each, the second player receives by his own tee" with scenarios {
+  with_tool(() => {
+    card = read_card("singles|Ann|6.0|Bob|10.0|heath|each|red|white|EACH|")
+    expect playing_handicaps(card) == [8, 12]
+    expect holes_with(card, 0, 0).size == 18
+    expect holes_with(card, 1, 1) == [2, 4, 12, 16]
+  })
+}
+
+test "with each, a plus handicap gives back by her own tee" with scenarios {
+  with_tool(() => {
+    card = read_card("singles|Ann|+3.0|Bob|2.0|heath|each|red|white|each|")
+    expect playing_handicaps(card) == [-2, 3]
+    expect holes_with(card, 0, -1) == [3, 11]
+    expect holes_with(card, 1, 1) == [2, 4, 12]
+  })
+}
+
+test "with each, second strokes go by the player's own tee too" with scenarios {
+  with_tool(() => {
+    card = read_card("singles|Ann|28.0|Bob|10.0|heath|each|red|white|each|")
+    expect (card.players[0].playing, card.players[0].total) == (33, 21)
+    expect holes_with(card, 0, 2) == [4, 7, 14]
+    expect holes_with(card, 0, 1).size == 15
+  })
+}
+
+test "with each, a fourball from three tees has three rows of stroke indexes" with scenarios {
+  with_tool(() => {
+    card = read_card("f|Ann|12.4|Bob|10.0|Cy|9.0|Di|18.0|heath|each|red|yellow|white|red|each|")
+    for grid in [card.front, card.back] {
+      expect grid.index_rows.map(row => row.label) == ["Red index", "Yellow index", "White index"]
+    }
+
+    expect playing_handicaps(card) == [14, 8, 10, 19]
+    expect holes_with(card, 0, 1) == [1, 4, 7, 10, 12, 14]
+    expect holes_with(card, 1, 0).size == 18
+    expect holes_with(card, 2, 1) == [4, 12]
+    expect holes_with(card, 3, 1) == [1, 2, 4, 5, 7, 9, 10, 12, 13, 14, 16]
+  })
+}
+
+// By their own tees, Cy would receive 3, with one on hole 2, and Ann 4, with none there.
+const upset_fourball = "f|Ann|11.0|Bob|10.0|Cy|10.0|Di|18.0|heath|each|red|yellow|white|red|"
+
+const upset_reason =
+  "With each, Cy would get more strokes than Ann on hole 2, off a lower handicap. Name one tee."
+
+test "each is refused if a lower playing handicap would get more strokes on a hole" with scenarios {
+  with_tool(() => {
+    run = answer("{upset_fourball}each|red|")
+    expect (run.exit_code, run.stdout) == (1, "")
+    expect run.stderr.ends_with(
+      "\n{upset_reason}\nstrokes: stopped at an answer that can't be used\n"
+    )
+    expect playing_handicaps(read_card("{upset_fourball}red|")) == [12, 8, 11, 19]
+  })
+}
+
+test "with each, two players off the same handicap get their own tees' holes" with scenarios {
+  with_tool(() => {
+    card = read_card("f|Ann|11.0|Bob|10.0|Cy|11.0|Di|18.0|heath|each|red|yellow|white|red|each|")
+    expect playing_handicaps(card) == [12, 8, 12, 19]
+    expect holes_with(card, 0, 1) == [4, 7, 12, 14]
+    expect holes_with(card, 2, 1) == [2, 4, 12, 16]
+  })
+}
+
 // A search for "each" would find any of these tees but Red.
 const beach_courses = """
   course,tee,rating,slope,par,stroke indexes
@@ -201,6 +288,8 @@ const beach_courses = """
   Park,Red,72.4,131,72,1 2 3 4 5 6 7 8 9 10 11 12 13 14 15 16 17 18
   Park,Each,72.4,131,72,1 2 3 4 5 6 7 8 9 10 11 12 13 14 15 16 17 18
   Orchard,Peach,72.4,131,72,1 2 3 4 5 6 7 8 9 10 11 12 13 14 15 16 17 18
+  Cove,Beach,72.4,131,72,1 2 3 4 5 6 7 8 9 10 11 12 13 14 15 16 17 18
+  Cove,Red,72.4,131,72,18 17 16 15 14 13 12 11 10 9 8 7 6 5 4 3 2 1
   """
 
 test "each is only the whole word, where it's offered and isn't a tee's name" with scenarios {
@@ -214,6 +303,21 @@ test "each is only the whole word, where it's offered and isn't a tee's name" wi
   )
   with_courses(beach_courses.bytes, () => {
     expect read_card("s|Ann|1|Bob|9|{answers}").heading[0] == "Singles at {title}"
+  })
+}
+
+test "for the stroke indexes too, each is only the whole word, and doesn't search" with scenarios {
+  (typed, source) = each(("each", "each tee"), (" Each ", "each tee"), ("eac", "Beach"))
+  with_courses(beach_courses.bytes, () => {
+    expect read_card("s|Ann|1|Bob|9|cove|each|red|beach|{typed}|").heading.last()
+      == "Allowance 100%, stroke indexes from {source}"
+  })
+}
+
+test "yellow picks Winter Yellow's stroke indexes if Yellow isn't in play" with scenarios {
+  with_tool(() => {
+    expect read_card("s|Ann|1|Bob|9|heath|each|red|winter|yellow|").heading.last()
+      == "Allowance 100%, stroke indexes from Winter Yellow"
   })
 }
 
@@ -340,6 +444,7 @@ table Mistake | answers: Str                            | reason: Str {
   other_tee   | "s|A|1|B|2|k new|blue|"                 | "Nothing matches that. The choices are: White; Red"
   own_tee     | "s|Ann|14.0|Bob|10.0|heath|each|red|w|" | "That could be any of: White; Winter Yellow; Yellow"
   not_in_play | "s|Ann|14.0|Bob|10.0|heath|each|red|white|yellow|" | "Nothing matches that. The choices are: Red; White"
+  part_word   | "s|Ann|14.0|Bob|10.0|heath|each|red|white|eac|" | "Nothing matches that. The choices are: Red; White"
   no_source   | "s|A|1|B|2|heath|each|white|red||"      | "That could be any of: White; Red"
 }
 
@@ -519,12 +624,33 @@ test "at a terminal, a blank or repeated name is asked for again" with scenarios
 test "at a terminal, the stroke indexes can only come from a tee in play" with scenarios {
   with_tool(() => {
     app = start_command("courses.csv", has_terminal: true)
-    press(app, red_and_white.replace("|", "\r"), "Stroke indexes from:")
+    press(app, red_and_white.replace("|", "\r"), "Stroke indexes from (or each):")
     press(app, "yellow\r", "Nothing matches that. The choices are: Red; White")
-    expect becomes_true(1s, () => screen(app).count("Stroke indexes from:") == 2)
+    expect becomes_true(1s, () => screen(app).count("Stroke indexes from (or each):") == 2)
     open_menu(app, "")
     expect menu_rows(app) == ["Red", "White"]
     press(app, "{down}\r", "Allowance 100%, stroke indexes from White")
+  })
+}
+
+test "at a terminal, Tab doesn't offer each for the stroke indexes, but it can be typed"
+    with scenarios {
+  with_tool(() => {
+    app = start_command("courses.csv", has_terminal: true)
+    press(app, red_and_white.replace("|", "\r"), "Stroke indexes from (or each):")
+    press(app, "eac\t\r", "Nothing matches that. The choices are: Red; White")
+    press(app, "each\r", "Allowance 100%, stroke indexes from each tee")
+  })
+}
+
+test "at a terminal, a tee can be named after each is refused" with scenarios {
+  with_tool(() => {
+    app = start_command("courses.csv", has_terminal: true)
+    press(app, upset_fourball.replace("|", "\r"), "Stroke indexes from (or each):")
+    press(app, "each\r", "With each, Cy would get more strokes than Ann on hole 2")
+    expect becomes_true(1s, () => screen(app).count("Stroke indexes from (or each):") == 2)
+    expect not screen(app).contains("Allowance")
+    press(app, "white\r", "Allowance 90%, stroke indexes from White")
   })
 }
 

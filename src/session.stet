@@ -4,7 +4,7 @@ import ./ask
 import ./card
 import ./courses { Course, Tee }
 import ./handicap { Index }
-import ./matches { Competitor, Format, Player }
+import ./matches { Competitor, Format, Player, Source, Upset }
 import ./names
 
 pub fn run(courses: [Course]) {
@@ -16,7 +16,7 @@ pub fn run(courses: [Course]) {
       and last ask_tees(course: course) returned picked
       and picked == competitors
       and last ask_stroke_index_source(competitors: competitors) returned settled
-      and source == :one_tee(settled)
+      and settled == source
   }
 
   // Everyone who has been entered in this run, as they were last entered, for Tab to complete. It's
@@ -36,8 +36,8 @@ pub fn run(courses: [Course]) {
 
     course = ask_course(courses)
     competitors = ask_tees(course, players)
-    source = ask_stroke_index_source(competitors)
-    io.write_stdout("\n{card.render(format, course.name, competitors, :one_tee(source))}\n")
+    source = ask_stroke_index_source(format, competitors)
+    io.write_stdout("\n{card.render(format, course.name, competitors, source)}\n")
   }
 }
 
@@ -121,21 +121,13 @@ fn ask_shared_tee(course: Course) -> Tee? {
     if course.tees.size == 1 {
       last ask_tee(tees: course.tees) returned tee and result == tee
     } else {
-      last ask.pick_or_word(
-        choices: course.tees.map(each => each.name),
-        word: "each",
-      ) returned picked
-        and if picked is some(at) {
-          result is not none and course.tees.get(at) == result
-        } else {
-          result is none
-        }
+      last ask_tee_or_each(tees: course.tees) returned picked and result == picked
     }
   }
 
-  if course.tees.size == 1 { return ask_tee("Tee at {course.name}", course.tees) }
-  question = "Tee at {course.name} (or each)"
-  course.tees[try ask.pick_or_word(question, course.tees.map(each => each.name), "each")]
+  question = "Tee at {course.name}"
+  if course.tees.size == 1 { return ask_tee(question, course.tees) }
+  ask_tee_or_each(question, course.tees)
 }
 
 fn ask_own_tee(course: Course, player: Player) -> Competitor {
@@ -146,22 +138,52 @@ fn ask_own_tee(course: Course, player: Player) -> Competitor {
   Competitor { player, tee: ask_tee("Tee for {player.name}", course.tees) }
 }
 
-// Returns the tee whose stroke indexes serve the whole match.
-fn ask_stroke_index_source(competitors: [Competitor]) -> Tee {
-  claim if succeeds { competitors.any(each => each.tee == result) }
+fn ask_stroke_index_source(format: Format, competitors: [Competitor]) -> Source {
+  claim if succeeds and result is :one_tee(tee) { competitors.any(each => each.tee == tee) }
 
   // If there's only one list in play, nothing is asked. Otherwise it's the secretary who picks.
   claim if every a in competitors, b in competitors {
     a.tee.stroke_indexes == b.tee.stroke_indexes
   } {
-    succeeds and result == competitors[0].tee and ask.line never called
+    succeeds and result == :one_tee(competitors[0].tee) and ask.line never called
   } else if succeeds {
-    last ask_tee(tees: matches.tees_in_play(competitors)) returned picked and result == picked
+    last ask_tee_or_each(tees: matches.tees_in_play(competitors)) returned picked
+      and if picked is some(tee) { result == :one_tee(tee) } else { result is :each_tee }
   }
 
   first = competitors[0].tee
-  if competitors.all(each => each.tee.stroke_indexes == first.stroke_indexes) { return first }
-  ask_tee("Stroke indexes from", matches.tees_in_play(competitors))
+  if competitors.all(each => each.tee.stroke_indexes == first.stroke_indexes) {
+    return :one_tee(first)
+  }
+
+  tees = matches.tees_in_play(competitors)
+  loop {
+    if ask_tee_or_each("Stroke indexes from", tees) is some(tee) { return :one_tee(tee) }
+
+    // With two lists, a lower playing handicap may get more strokes on a hole. No card may do that.
+    entries = matches.allocate(format, competitors, :each_tee)
+    upset = matches.find_upset(entries) else return :each_tee
+    ask.refuse(upset_text(upset))
+  }
+}
+
+fn upset_text(upset: Upset) -> Text {
+  "With each, {upset.lower.player.name} would get more strokes than {upset.higher.player.name} "
+    + "on hole {upset.hole + 1}, off a lower handicap. Name one tee."
+}
+
+// Returns none if the answer is "each".
+fn ask_tee_or_each(question: Str, tees: [Tee]) -> Tee? {
+  claim if succeeds {
+    last ask.pick_or_word(choices: tees.map(each => each.name), word: "each") returned picked
+      and if picked is some(at) {
+        result is not none and tees.get(at) == result
+      } else {
+        result is none
+      }
+  }
+
+  tees[try ask.pick_or_word("{question} (or each)", tees.map(each => each.name), "each")]
 }
 
 fn ask_tee(question: Str, tees: [Tee]) -> Tee {
