@@ -55,8 +55,17 @@ fn numbers_text(tee: Tee) -> Text {
   "{tenths_text(tee.rating_tenths)}, slope {tee.slope}, par {tee.par}"
 }
 
-// `tees` has each golfer's own, and the stroke indexes are those of `source`.
-pub fn card(golfers: [Golfer], tees: [Tee], source: Tee) -> Card {
+fn without_repeats(tees: [Tee]) -> List<Tee> {
+  var seen = List<Tee>()
+  for tee in tees {
+    if not seen.has(tee) { seen.push(tee) }
+  }
+
+  seen
+}
+
+// `tees` has each golfer's own. The stroke indexes are those of `source`, or without one, of those.
+pub fn card(golfers: [Golfer], tees: [Tee], source: Tee?) -> Card {
   (title, allowance) = if golfers.size == 2 { ("Singles", 100) } else { ("Fourball", 90) }
   is_mixed = tees.any(tee => tee.name != tees[0].name)
   course = List.filled_by(golfers.size, at => {
@@ -77,35 +86,49 @@ pub fn card(golfers: [Golfer], tees: [Tee], source: Tee) -> Card {
 
   var heading = List<Text>()
   if is_mixed {
-    heading.push("{title} at {source.course}, mixed tees")
-    for at, tee in tees {
-      if not tees[..at].has(tee) { heading.push("{tee.name} tee: rating {numbers_text(tee)}") }
-    }
-
-    heading.push("Allowance {allowance}%, stroke indexes from {source.name}")
+    heading.push("{title} at {tees[0].course}, mixed tees")
+    for tee in without_repeats(tees) { heading.push("{tee.name} tee: rating {numbers_text(tee)}") }
+    heading.push("Allowance {allowance}%, stroke indexes from {source?.name else "each tee"}")
   } else {
-    heading.push("{title} at {source.course}, {source.name} tee")
-    heading.push("Rating {numbers_text(source)}, allowance {allowance}%")
+    heading.push("{title} at {tees[0].course}, {tees[0].name} tee")
+    heading.push("Rating {numbers_text(tees[0])}, allowance {allowance}%")
   }
 
   Card {
     heading,
-    front: grid("Out", 0, source, players),
-    back: grid("In", 9, source, players),
+    front: grid("Out", 0, tees, source, players),
+    back: grid("In", 9, tees, source, players),
     players,
   }
 }
 
-fn grid(title: Str, start: Int, tee: Tee, players: [Summary]) -> Grid {
+fn grid(title: Str, start: Int, tees: [Tee], source: Tee?, players: [Summary]) -> Grid {
+  shown: List<Tee> = if source is some(tee) { [tee] } else { without_repeats(tees) }
   Grid {
     holes: List.filled_by(9, at => start + at + 1),
     title,
-    index_rows: [
-      IndexRow { label: "Stroke index", stroke_indexes: tee.stroke_indexes[start..start + 9] },
-    ],
-    rows: players.map(player => {
-      strokes = copy deal(player.total, tee.stroke_indexes)[start..start + 9]
-      Row { name: player.name, subtotal: strokes.sum(), strokes }
+    index_rows: shown.map(tee => IndexRow {
+      label: if source is none { "{tee.name} index" } else { "Stroke index" },
+      stroke_indexes: tee.stroke_indexes[start..start + 9],
+    }),
+    rows: List.filled_by(players.size, at => {
+      goes_by = source else tees[at]
+      strokes = copy deal(players[at].total, goes_by.stroke_indexes)[start..start + 9]
+      Row { name: players[at].name, subtotal: strokes.sum(), strokes }
     }),
   }
+}
+
+// Whether, on every hole, the strokes never go down from one playing handicap to a higher one.
+pub fn is_fair(card: Card) -> Bool {
+  for grid in [card.front, card.back] {
+    for hole in 0..9 {
+      in_order = List
+        .filled_by(card.players.size, at => (card.players[at].playing, grid.rows[at].strokes[hole]))
+        .sorted()
+      if not in_order.map(((_, strokes)) => strokes).is_sorted() { return false }
+    }
+  }
+
+  true
 }

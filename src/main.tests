@@ -389,6 +389,12 @@ fn draw_card(
     return by_hand.card(golfers, own, own[0])
   }
 
+  by_each = by_hand.card(golfers, own, none)
+  if rng.below(2) == 0 and by_hand.is_fair(by_each) {
+    answers.add("each|")
+    return by_each
+  }
+
   source = own[rng.below(own.size)]
   answers.add("{source.name}|")
   by_hand.card(golfers, own, source)
@@ -411,6 +417,39 @@ test "every card of a run is the one that's worked out by hand" (seed: u64) with
     run = answer(answers)
     expect run.exit_code == 0
     expect run.stdout.split_text("\n\n\n").map(card => printed.read_card(card)) == expected
+  })
+}
+
+fn heatherdown(name: Str, rating_tenths: Int, slope: Int, par: Int, list: [Int]) -> by_hand.Tee {
+  by_hand.Tee { course: "Heatherdown Links", name, rating_tenths, slope, par, stroke_indexes: list }
+}
+
+// These are Heatherdown's, as in courses.csv.
+const white_list: [Int] = [7, 3, 15, 1, 11, 17, 5, 13, 9, 8, 16, 2, 12, 6, 18, 4, 14, 10]
+const red_list: [Int] = [5, 9, 17, 1, 7, 15, 3, 13, 11, 6, 18, 4, 10, 2, 16, 8, 14, 12]
+
+test "each is refused exactly when the card worked out by hand would be unfair" (seed: u64)
+    with scenarios {
+  var rng = random.new(seed)
+  red = heatherdown("Red", 730, 128, 73, red_list)
+  white = heatherdown("White", 724, 131, 72, white_list)
+  var own: List<by_hand.Tee> = [red, red, white, heatherdown("Yellow", 701, 125, 72, white_list)]
+  rng.shuffle(edit own)
+
+  // Close handicaps are the likeliest to be unfair, on either side of scratch.
+  best = draw(edit rng, -120, 60)
+  names: List<Text> = ["Ann", "Bob", "Cy", "Di"]
+  golfers = names.map(name => Golfer { name, index_tenths: draw(edit rng, best, best + 120) })
+  players = golfers.map(golfer => "{golfer.name}|{tenths_text(golfer.index_tenths)}").join("|")
+  expected = by_hand.card(golfers, own, none)
+  with_tool(() => {
+    run = answer("f|{players}|heath|each|{own.map(tee => tee.name).join("|")}|each|")
+    if by_hand.is_fair(expected) {
+      expect (run.exit_code, printed.read_card(run.stdout)) == (0, expected)
+    } else {
+      expect (run.exit_code, run.stdout) == (1, "")
+      expect run.stderr.contains("off a lower handicap")
+    }
   })
 }
 

@@ -28,6 +28,10 @@ echo "Heath,Red,73.0,128,73,$(seq -s ' ' 18)" >> courses.csv
 repeat 6000 'singles|Ann &|1|Bob &|2|heath|each|red|white|red' | tr '|' '\n' > answers
 check 'many mixed matches' 0 6000
 
+repeat 6000 'fourball|Ann &|1|Bob &|2|Cat &|25|Dee &|50|heath|each|red|white|red|white|each' \
+  | tr '|' '\n' > answers
+check 'many matches by the stroke indexes of each tee' 0 6000
+
 printf '%s\n' singles Ann 1 Bob 2 'Course 7' 'Tee 7' > answers
 { echo "$header"; repeat 50000 "Course &,Tee 7,$numbers"; } > courses.csv
 check 'many courses' 0 1
