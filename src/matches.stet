@@ -78,6 +78,15 @@ spec fn share_a_list(source: Source, a: Entry, b: Entry) -> Bool {
   source is :one_tee(_) or a.tee.stroke_indexes == b.tee.stroke_indexes
 }
 
+// Whether no playing handicap has more strokes on any hole than a higher one does.
+pub spec fn follows_handicaps(entries: [Entry]) -> Bool {
+  every a in entries, b in entries, hole in 0..18 {
+    if a.playing_handicap < b.playing_handicap {
+      a.strokes.size == 18 and b.strokes.size == 18 and a.strokes[hole] <= b.strokes[hole]
+    }
+  }
+}
+
 // Returns an entry for each player, in the same order.
 pub fn allocate(format: Format, competitors: [Competitor], source: Source) -> List<Entry> {
   require competitors.size == format.player_count
@@ -171,6 +180,9 @@ pub fn allocate(format: Format, competitors: [Competitor], source: Source) -> Li
     if a.tee == b.tee and a.player.index <= b.player.index { a.strokes[hole] <= b.strokes[hole] }
   }
 
+  // In singles that holds whatever the lists, since the two never both receive or both give back.
+  claim if format is :singles or source is :one_tee(_) { follows_handicaps(result) }
+
   count = competitors.size
   base_par = lowest_par(competitors)
   playing = competitors.map(each => each.playing_handicap(format.allowance, base_par))
@@ -188,7 +200,7 @@ pub fn allocate(format: Format, competitors: [Competitor], source: Source) -> Li
     if each < 0 { each <= base } else { each >= base }
   }
 
-  List.filled_by(count, at => Entry {
+  entries = List.filled_by(count, at => Entry {
     player: competitors[at].player,
     tee: competitors[at].tee,
     course_handicap: competitors[at].course_handicap(),
@@ -196,6 +208,18 @@ pub fn allocate(format: Format, competitors: [Competitor], source: Source) -> Li
     playing_handicap: playing[at],
     strokes: source.list_for(competitors[at].tee).allocate(playing[at] - base),
   })
+
+  prove every a in 0..count, b in 0..count, x in 0..18, y in 0..18 {
+    if share_a_list(source, entries[a], entries[b]) {
+      (entries[a].strokes[x] - entries[b].strokes[x])
+          - (entries[a].strokes[y] - entries[b].strokes[y])
+        <= 1
+    }
+  } by {
+    strokes.gap_is_even(source.list_for(competitors[a].tee), playing[a] - base, playing[b] - base)
+  }
+
+  entries
 }
 
 // A hole, counted from 0, on which the lower of two playing handicaps has more strokes.
@@ -206,8 +230,24 @@ pub data Upset { hole: Size, lower: Entry, higher: Entry }
 pub fn find_upset(entries: [Entry]) -> Upset? {
   require entries.all(entry => entry.strokes.size == strokes.holes)
 
+  claim (result is none) == follows_handicaps(entries)
+  claim if result is some(upset) {
+    entries.has(upset.lower)
+      and entries.has(upset.higher)
+      and upset.lower.playing_handicap < upset.higher.playing_handicap
+      and upset.lower.strokes[upset.hole] > upset.higher.strokes[upset.hole]
+  }
+
   for hole in 0..strokes.holes {
-    for lower in entries {
+    invariant every a in entries, b in entries, earlier in 0..hole {
+      if a.playing_handicap < b.playing_handicap { a.strokes[earlier] <= b.strokes[earlier] }
+    }
+
+    for at, lower in entries {
+      invariant every a in entries[..at], b in entries {
+        if a.playing_handicap < b.playing_handicap { a.strokes[hole] <= b.strokes[hole] }
+      }
+
       for higher in entries {
         if lower.playing_handicap < higher.playing_handicap
             and lower.strokes[hole] > higher.strokes[hole] {
@@ -218,6 +258,23 @@ pub fn find_upset(entries: [Entry]) -> Upset? {
   }
 
   none
+}
+
+// Whichever list is used, a player has the same playing handicap and the same total of strokes.
+pub proof fn totals_ignore_the_source(
+  format: Format,
+  competitors: [Competitor],
+  one: Source,
+  other: Source,
+) {
+  require competitors.size == format.player_count
+
+  claim every at in 0..competitors.size {
+    allocate(format, competitors, one)[at].playing_handicap
+        == allocate(format, competitors, other)[at].playing_handicap
+      and allocate(format, competitors, one)[at].strokes.sum()
+        == allocate(format, competitors, other)[at].strokes.sum()
+  }
 }
 
 // The order in which the players were entered never changes anyone's strokes.

@@ -19,6 +19,11 @@ pub fn run(courses: [Course]) {
       and settled == source
   }
 
+  // On no card does a lower playing handicap get more strokes on a hole than a higher one.
+  claim before card.render(format, _, competitors, source) {
+    matches.follows_handicaps(matches.allocate(format, competitors, source))
+  }
+
   // Everyone who has been entered in this run, as they were last entered, for Tab to complete. It's
   // searched at each question, so it stays empty in a pipe, which has no Tab and may be very long.
   var known = List<Player>()
@@ -139,6 +144,8 @@ fn ask_own_tee(course: Course, player: Player) -> Competitor {
 }
 
 fn ask_stroke_index_source(format: Format, competitors: [Competitor]) -> Source {
+  require competitors.size == format.player_count
+
   claim if succeeds and result is :one_tee(tee) { competitors.any(each => each.tee == tee) }
 
   // If there's only one list in play, nothing is asked. Otherwise it's the secretary who picks.
@@ -149,6 +156,19 @@ fn ask_stroke_index_source(format: Format, competitors: [Competitor]) -> Source 
   } else if succeeds {
     last ask_tee_or_each(tees: matches.tees_in_play(competitors)) returned picked
       and if picked is some(tee) { result == :one_tee(tee) } else { result is :each_tee }
+  }
+
+  claim if succeeds {
+    matches.follows_handicaps(matches.allocate(format, competitors, result))
+  }
+
+  // The only answer that it turns down is "each", and only if that would break the claim above.
+  claim every ask_tee_or_each(_, _) returned picked {
+    if picked is some(tee) {
+      succeeds and result == :one_tee(tee)
+    } else if matches.follows_handicaps(matches.allocate(format, competitors, :each_tee)) {
+      succeeds and result is :each_tee
+    }
   }
 
   first = competitors[0].tee

@@ -50,3 +50,10 @@ pub fn StrokeIndexes.allocate(self, total: Int) -> List<Int> {
   proof adds_up_in_index_order(total)
   @by_hole.map(index => strokes_at(index, total))
 }
+
+// On one list, the gap between two totals is spread as evenly as a single total is.
+pub proof fn gap_is_even(list: StrokeIndexes, a: Int, b: Int) {
+  claim every x in 0..18, y in 0..18 {
+    (list.allocate(a)[x] - list.allocate(b)[x]) - (list.allocate(a)[y] - list.allocate(b)[y]) <= 1
+  }
+}
