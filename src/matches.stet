@@ -209,6 +209,7 @@ pub fn allocate(format: Format, competitors: [Competitor], source: Source) -> Li
     strokes: source.list_for(competitors[at].tee).allocate(playing[at] - base),
   })
 
+  // Without this, the claim about the gap between two players takes a long search.
   prove every a in 0..count, b in 0..count, x in 0..18, y in 0..18 {
     if share_a_list(source, entries[a], entries[b]) {
       (entries[a].strokes[x] - entries[b].strokes[x])
@@ -239,10 +240,6 @@ pub fn find_upset(entries: [Entry]) -> Upset? {
   }
 
   for hole in 0..strokes.holes {
-    invariant every a in entries, b in entries, earlier in 0..hole {
-      if a.playing_handicap < b.playing_handicap { a.strokes[earlier] <= b.strokes[earlier] }
-    }
-
     for at, lower in entries {
       invariant every a in entries[..at], b in entries {
         if a.playing_handicap < b.playing_handicap { a.strokes[hole] <= b.strokes[hole] }
