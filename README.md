@@ -44,8 +44,9 @@ At a course with two or more tees, answer the tee question with the whole word `
 each player's tee. If the course has a tee named Each, the word picks that tee, so rename it to play
 mixed matches there.
 
-One list of stroke indexes serves the whole match. If the tees in play have different lists, it asks
-which of those tees to take it from. Here Ann plays Red, Bob plays White, and the list is Red's:
+If the tees in play have different lists of stroke indexes, it asks `Stroke indexes from (or each)`.
+Name one of those tees, and its list serves the whole match. Here Ann plays Red, Bob plays White, and
+the list is Red's:
 
     printf '%s\n' singles Ann 14.0 Bob 10.0 heath each red white red | out/strokes courses.csv
 
@@ -62,6 +63,33 @@ The card begins like this, and its grid shows Red's stroke indexes:
 
 If the lists are all the same, the card names the first player's tee as their source. If everyone
 picks the same tee, it's the usual card for that tee.
+
+### Each player by their own tee's stroke indexes
+Answer `Stroke indexes from` with the whole word `each`, and everyone takes strokes where their own
+tee's card puts them. Playing handicaps and totals don't change.
+
+    printf '%s\n' singles Ann 14.0 Bob 10.0 heath each red white each | out/strokes courses.csv
+
+The heading then ends `stroke indexes from each tee`, and both nines have a row for each tee in play:
+
+    ┌─────────────┬────┬────┬────┬────┬────┬────┬────┬────┬────┬─────┐
+    │ Hole        │  1 │  2 │  3 │  4 │  5 │  6 │  7 │  8 │  9 │ Out │
+    ├─────────────┼────┼────┼────┼────┼────┼────┼────┼────┼────┼─────┤
+    │ Red index   │  5 │  9 │ 17 │  1 │  7 │ 15 │  3 │ 13 │ 11 │     │
+    ├─────────────┼────┼────┼────┼────┼────┼────┼────┼────┼────┼─────┤
+    │ White index │  7 │  3 │ 15 │  1 │ 11 │ 17 │  5 │ 13 │  9 │     │
+    ├─────────────┼────┼────┼────┼────┼────┼────┼────┼────┼────┼─────┤
+    │ Ann         │  • │    │    │  • │    │    │  • │    │    │   3 │
+    ├─────────────┼────┼────┼────┼────┼────┼────┼────┼────┼────┼─────┤
+    │ Bob         │    │    │    │    │    │    │    │    │    │   0 │
+    └─────────────┴────┴────┴────┴────┴────┴────┴────┴────┴────┴─────┘
+
+In a fourball, two lists can give a player more strokes on a hole than someone with a higher playing
+handicap. No card may do that, so in such a match `each` is refused, and you name one tee instead:
+
+    With each, Cy would get more strokes than Ann on hole 2, off a lower handicap. Name one tee.
+
+At a terminal the question is asked again. In a pipe there's no card, and the exit code is 1.
 
 ## The course file
 It's CSV, with a row for each tee and the stroke indexes of holes 1 to 18 in one cell. The courses in
@@ -90,11 +118,14 @@ Proved, for any players and tees within the ranges in NOTES.md:
 - The match is played off the lowest player if nobody is plus, off scratch if only some are, and off
   the one nearest scratch if everyone is. Nobody receives or gives back more than their own playing
   handicap.
-- No hole has more than one stroke more than another, on a player's row or between two players.
-- Strokes are received in the order of the match's stroke indexes. Only a plus playing handicap gives
-  any back, in reverse order.
+- No hole has more than one stroke more than another, on a player's row or between two players who go
+  by the same list of stroke indexes.
+- Strokes are received in the order of the match's stroke indexes, or with `each`, of the player's own
+  tee's. Only a plus playing handicap gives any back, in reverse order.
+- Whichever list is used, a player's playing handicap and total of strokes are the same.
 - Whatever their tees, a player with a lower playing handicap never gets more strokes on a hole than
-  one with a higher. On the same tee, nor does a player with a better index.
+  one with a higher. For a fourball with `each`, that's checked every time, and no card is made if it
+  fails. On the same tee, nor does a player with a better index.
 - With the same tees and stroke indexes, the order of the players never changes anyone's strokes.
 - A list of stroke indexes is accepted exactly when it uses each number from 1 to 18 once, and no tee
   can exist without such a list.
@@ -108,9 +139,11 @@ Proved, for any names and any answer:
 - A menu is given every name that the search found, and no other.
 - A card is made for the course that was picked. Each player's tee is one that was picked at that
   course, for everyone or for that player.
-- Where `each` is offered, it's taken exactly when it's the whole answer and no tee has that name.
-- The stroke indexes come from a tee in play. If those tees have one list, nothing is asked. If not,
-  the tee is the one that was picked from among them.
+- Where `each` is offered, it's understood exactly when it's the whole answer and no tee has that name.
+- The stroke indexes come from the tees in play. If those have one list, nothing is asked. If not, it's
+  the list of the tee that was picked from among them, or each player's own if the answer was `each`.
+- `each` is refused for the stroke indexes only if a lower playing handicap would get more strokes on a
+  hole, which never happens in singles.
 
 Those proofs stop at the line editor, the search, the menu and the comparison of two names. They don't
 say that any of those gives the right answer, or how a question is worded.
@@ -122,8 +155,9 @@ Only tested:
 - Thousands of piped matches, or of courses or tees, take only seconds.
 - The card shows what was worked out. Every name, number and mark on generated cards is read back.
 - The card is for the players, course, tees and stroke indexes that were entered, with allowances of
-  100% and 90%, and lists each tee once. Whole runs on generated course files, with one tee and with
-  mixed tees, are compared with cards that are worked out a second, slower way.
+  100% and 90%, and lists each tee once. Whole runs on generated course files, with one tee, with mixed
+  tees and with each tee's stroke indexes, are compared with cards that are worked out a second, slower
+  way.
 - Bad files and answers are refused, and Tab, the menus, Ctrl-C, Ctrl-D and the exit codes work as
   described. These are tried on fixed examples, with a simulated terminal for the keys.
 
