@@ -112,26 +112,24 @@ courses.csv are made up, so replace them with your own.
 Proved, for any players and tees within the ranges in NOTES.md:
 - Working out the handicaps and strokes never crashes.
 - Course handicaps, strokes for par and playing handicaps follow the formulas above, for each player's
-  own tee and the format's allowance.
+  own tee. That the allowances are 100% and 90% is only tested.
 - The strokes between any two players, counting those given back, add up exactly to the difference in
   their playing handicaps.
 - The match is played off the lowest player if nobody is plus, off scratch if only some are, and off
   the one nearest scratch if everyone is. Nobody receives or gives back more than their own playing
   handicap.
-- No hole has more than one stroke more than another, on a player's row or between two players who go
-  by the same list of stroke indexes.
+- On a player's row, no hole has more than one stroke more than another. The strokes between two players
+  are as evenly spread if both go by the same list of stroke indexes. With `each`, they may not be.
 - Strokes are received in the order of the match's stroke indexes, or with `each`, of the player's own
   tee's. Only a plus playing handicap gives any back, in reverse order.
 - Whichever list is used, a player's playing handicap and total of strokes are the same.
 - Whatever their tees, a player with a lower playing handicap never gets more strokes on a hole than
   one with a higher. For a fourball with `each`, that's checked every time, and no card is made if it
-  fails. On the same tee, nor does a player with a better index.
+  fails.
+- On the same tee, a player with a better index never gets more strokes on a hole than one with a worse.
 - With the same tees and stroke indexes, the order of the players never changes anyone's strokes.
 - A list of stroke indexes is accepted exactly when it uses each number from 1 to 18 once, and no tee
   can exist without such a list.
-
-Those proofs start from the numbers that were read, and end at the strokes for each hole. They don't
-cover the text on either side.
 
 Proved, for any names and any answer:
 - A course or tee is picked only if its whole name was entered, the search found no other, or it was
@@ -139,14 +137,16 @@ Proved, for any names and any answer:
 - A menu is given every name that the search found, and no other.
 - A card is made for the course that was picked. Each player's tee is one that was picked at that
   course, for everyone or for that player.
-- Where `each` is offered, it's understood exactly when it's the whole answer and no tee has that name.
+- Where `each` is offered, the whole word is always understood, unless a tee has that name. No other
+  answer is taken for it.
 - The stroke indexes come from the tees in play. If those have one list, nothing is asked. If not, it's
   the list of the tee that was picked from among them, or each player's own if the answer was `each`.
 - `each` is refused for the stroke indexes only if a lower playing handicap would get more strokes on a
   hole, which never happens in singles.
 
-Those proofs stop at the line editor, the search, the menu and the comparison of two names. They don't
-say that any of those gives the right answer, or how a question is worded.
+No proof covers reading the course file or a typed index, wording the questions, or printing the card.
+Nor is it proved that the search finds the right names, that the same name is always recognized, or
+that typing and the menus work.
 
 Only tested:
 - The search finds every name that fits. It's compared with a plain version, on generated names.
