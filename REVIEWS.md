@@ -32,3 +32,61 @@ These look deliberate, but could hurt a user. The first two use the sample cours
    letters in order, with any gaps. At a course with the tees Yellow and Forward Tee Gold, `red` picks
    Forward Tee Gold. With the courses St Anne’s (a curly apostrophe) and St Anne's Old, typing
    `St Anne's` picks the Old. The card's heading does name what was picked.
+
+## 2027-01-07, at 6542564
+**Two bugs found,** both in how the card looks to its reader. No wrong handicap or total was seen.
+
+Tried on the built program, where the last review didn't look:
+- Cards as an editor or a printer lays them out (Pango and FriBidi), and not just their bytes.
+- At a terminal (tmux): cards piped to another program, standard error redirected, `TERM=dumb`, Ctrl-Z,
+  a resize in a menu, and line editing. Closing the window or killing the program lost no finished card.
+- Tab on names that share a start, on earlier players and on indexes. Menus with tees such as Blue/White
+  beside White, with very long names, and with 40,000 courses.
+- Searches in Turkish, Greek, Polish, Vietnamese, Korean and other scripts, and with punctuation.
+- Course files with semicolons, tabs, bare CRs, cells of two lines, no-break spaces and huge numbers.
+  Piped answers with byte order marks, NULs or UTF-16, and each standard stream closed.
+
+### Bugs
+Both use the sample courses.
+
+1. **A player with an Arabic or Hebrew name is shown with dots under the wrong holes.**
+
+       printf '%s\n' singles سارة 14.0 Bob 10.0 heath white | tmp/main courses.csv > cards.txt
+
+   - Right answer: she receives 5, so her dots belong under holes 2, 4, 7, 12 and 16, which have stroke
+     indexes 1 to 5. SPEC.md has the printed card show every player's dots "so no one argues", and
+     README.md says that `> cards.txt` saves it for printing.
+   - What happened: the name is accepted, and the exit code is 0. Drawn by Pango, in a monospace font
+     and left-to-right lines, her rows come out mirrored while the `Hole` rows don't. Her dots stand
+     under holes **1, 4, 6, 10 and 14**, her subtotals are in the name column, and her name is under
+     `Out` and `In`. Her line of handicaps is reversed too. FriBidi mirrors the rows in the same way,
+     here and for the name שרה. Its front nine, with XXXX for the name:
+
+         │ Hole         │  1 │  2 │  3 │  4 │  5 │  6 │  7 │  8 │  9 │ Out │
+         │ 3   │    │    │ •  │    │    │ •  │    │ •  │    │         XXXX │
+
+   - The file's bytes are in the right order, so this shows only in a viewer that follows Unicode's rules
+     for right-to-left text. Typing a left-to-right mark (U+200E) after the name is refused. On a mixed
+     card, a tee named אדום likewise reverses its player's numbers, so 17 comes before 14.0.
+2. **With `| tee`, the card on the screen is usually unreadable.** At a terminal, run
+   `tmp/main courses.csv | tee cards.txt`, to see the cards and save them too, and type `singles`, `Ann`,
+   `14.0`, `Bob`, `10.0`, `heath` and `white`.
+   - Right answer: the screen shows the same card as without `| tee`. README.md says that cards go to
+     standard output and questions to standard error, and the secretary has to be able to read the card.
+   - What happened: each line starts in the column where the last one ended, and wraps, so no dot is
+     under its hole. That was so in 15 of 20 runs in an 80-column tmux, 16 of 20 with `| cat`, and none
+     of 20 with no pipe. cards.txt was right every time.
+
+         Singles at Heatherdown Links, White tee
+                                                Rating 72.4, slope 131, par 72, allowance
+          100%
+
+### For the owner to decide
+The last review's three points are still open. In these two, the changed answer is on the screen before
+Enter is pressed, but is easily missed.
+
+1. **Tab can replace a complete index with the player's old one.** If Ann was 14.0 in an earlier match,
+   typing `4.0` and Tab gives `14.0`. If she was +2.3, `2.3` and Tab gives `+2.3`.
+2. **Tab and the menu do search for `each`.** At a course with the tees Beach and White, `each` and Tab
+   at the tee question gives `Beach`, and typing `each` in the open menu leaves Beach selected. Only
+   `each` and Enter, at the question itself, asks for each player's tee.
