@@ -280,6 +280,28 @@ test "with each, two players off the same handicap get their own tees' holes" wi
   })
 }
 
+// By their own tees, Bob would be two strokes better off on hole 11, and level on holes 6 and 15.
+const uneven_singles = "singles|Ann|+2.0|Bob|13.5|heath|each|red|white|"
+
+fn uneven_reason(player: Str, other: Str, better_hole: Int, worse_hole: Int) -> Text {
+  "With each, {player} would be two strokes better off against {other} on hole {better_hole} "
+    + "than on hole {worse_hole}. Name one tee."
+}
+
+test "each is refused if the strokes between two players would be uneven" with scenarios {
+  tees = "heath|each|red|yellow|red|yellow|"
+  (answers, reason) = each(
+    (uneven_singles, uneven_reason("Bob", "Ann", 11, 6)),
+    ("f|Ann|11.2|Bob|20.6|Cy|23.2|Di|25.9|{tees}", uneven_reason("Di", "Cy", 18, 13)),
+    ("f|Ann|5.1|Bob|22.4|Cy|25.2|Di|12.4|{tees}", uneven_reason("Di", "Cy", 2, 14)),
+  )
+  with_tool(() => {
+    run = answer("{answers}each|red|")
+    expect (run.exit_code, run.stdout) == (1, "")
+    expect run.stderr.ends_with("\n{reason}\nstrokes: stopped at an answer that can't be used\n")
+  })
+}
+
 // A search for "each" would find any of these tees but Red.
 const beach_courses = """
   course,tee,rating,slope,par,stroke indexes
@@ -560,6 +582,12 @@ fn screen(app: HostProcess) -> Text {
   pane.frame(0).text()
 }
 
+fn card_on_screen(app: HostProcess) -> printed.Card {
+  shown = screen(app)
+  (_, some(rest)) = shown.cut_text("\nSingles at") else panic("there's no card on the screen")
+  printed.read_card("Singles at{rest.cut_text("\nMatch (").0}")
+}
+
 // Types the keys, and waits for the screen to show the text.
 fn press(app: HostProcess, keys: Str, expected: Str) {
   app.type_text(keys)
@@ -690,6 +718,18 @@ test "at a terminal, a tee can be named after each is refused" with scenarios {
     expect becomes_true(1s, () => screen(app).count("Stroke indexes from (or each):") == 2)
     expect not screen(app).contains("Allowance")
     press(app, "white\r", "Allowance 90%, stroke indexes from White")
+  })
+}
+
+test "at a terminal, a tee can be named after each is refused as uneven" with scenarios {
+  with_tool(() => {
+    app = start_command("courses.csv", has_terminal: true)
+    press(app, "{uneven_singles}each|".replace("|", "\r"), "With each, Bob would be two strokes")
+    expect becomes_true(1s, () => screen(app).count("Stroke indexes from (or each):") == 2)
+    press(app, "white\r", "a stroke given back")
+    card = card_on_screen(app)
+    expect holes_with(card, 0, -1) == [15]
+    expect (holes_with(card, 1, 0), holes_with(card, 1, 1).size) == ([6, 15], 16)
   })
 }
 
