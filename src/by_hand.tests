@@ -132,3 +132,22 @@ pub fn is_fair(card: Card) -> Bool {
 
   true
 }
+
+// Lists the strokes that one player has on another, on each of the eighteen holes.
+pub fn strokes_between(card: Card, player: Size, other: Size) -> List<Int> {
+  [card.front, card.back].flat_map(grid => {
+    List.filled_by(9, hole => grid.rows[player].strokes[hole] - grid.rows[other].strokes[hole])
+  })
+}
+
+// Whether the strokes between any two players are one number, or the next, on every hole.
+pub fn is_even(card: Card) -> Bool {
+  for player in 0..card.players.size {
+    for other in 0..player {
+      in_order = strokes_between(card, player, other).sorted()
+      if in_order[17] > in_order[0] + 1 { return false }
+    }
+  }
+
+  true
+}

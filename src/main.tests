@@ -412,7 +412,7 @@ fn draw_card(
   }
 
   by_each = by_hand.card(golfers, own, none)
-  if rng.below(2) == 0 and by_hand.is_fair(by_each) {
+  if rng.below(2) == 0 and by_hand.is_fair(by_each) and by_hand.is_even(by_each) {
     answers.add("each|")
     return by_each
   }
@@ -450,27 +450,55 @@ fn heatherdown(name: Str, rating_tenths: Int, slope: Int, par: Int, list: [Int])
 const white_list: [Int] = [7, 3, 15, 1, 11, 17, 5, 13, 9, 8, 16, 2, 12, 6, 18, 4, 14, 10]
 const red_list: [Int] = [5, 9, 17, 1, 7, 15, 3, 13, 11, 6, 18, 4, 10, 2, 16, 8, 14, 12]
 
-test "each is refused exactly when the card worked out by hand would be unfair" (seed: u64)
-    with scenarios {
+// Lists every refusal that names two players and two holes which show that the card is uneven.
+fn true_uneven_reasons(card: printed.Card) -> List<Text> {
+  var reasons = List<Text>()
+  for a, player in card.players {
+    for b, other in card.players {
+      between = by_hand.strokes_between(card, a, b)
+      for x in 0..18 {
+        for y in 0..18 {
+          if between[x] != between[y] + 2 { continue }
+          reasons.push(uneven_reason(player.name, other.name, x + 1, y + 1))
+        }
+      }
+    }
+  }
+
+  reasons
+}
+
+test "each is refused exactly when the card worked out by hand would be unfair or uneven" (
+  seed: u64,
+) with scenarios {
   var rng = random.new(seed)
   red = heatherdown("Red", 730, 128, 73, red_list)
   white = heatherdown("White", 724, 131, 72, white_list)
-  var own: List<by_hand.Tee> = [red, red, white, heatherdown("Yellow", 701, 125, 72, white_list)]
+  yellow = heatherdown("Yellow", 701, 125, 72, white_list)
+  is_singles = rng.below(3) == 0
+  var own: List<by_hand.Tee> = if is_singles { [red, white] } else { [red, red, white, yellow] }
   rng.shuffle(edit own)
 
-  // Close handicaps are the likeliest to be unfair, on either side of scratch.
+  // Close handicaps are the likeliest to be unfair, on either side of scratch, and those about 18
+  // apart to be uneven.
   best = draw(edit rng, -120, 60)
+  worst = best + if rng.below(2) == 0 { 120 } else { 300 }
   names: List<Text> = ["Ann", "Bob", "Cy", "Di"]
-  golfers = names.map(name => Golfer { name, index_tenths: draw(edit rng, best, best + 120) })
+  golfers =
+    names[..own.size].map(name => Golfer { name, index_tenths: draw(edit rng, best, worst) })
   players = golfers.map(golfer => "{golfer.name}|{tenths_text(golfer.index_tenths)}").join("|")
+  format = if is_singles { "s" } else { "f" }
   expected = by_hand.card(golfers, own, none)
   with_tool(() => {
-    run = answer("f|{players}|heath|each|{own.map(tee => tee.name).join("|")}|each|")
-    if by_hand.is_fair(expected) {
-      expect (run.exit_code, printed.read_card(run.stdout)) == (0, expected)
-    } else {
+    run = answer("{format}|{players}|heath|each|{own.map(tee => tee.name).join("|")}|each|")
+    if not by_hand.is_fair(expected) {
       expect (run.exit_code, run.stdout) == (1, "")
       expect run.stderr.contains("off a lower handicap")
+    } else if not by_hand.is_even(expected) {
+      expect (run.exit_code, run.stdout) == (1, "")
+      expect true_uneven_reasons(expected).any(reason => run.stderr.contains("\n{reason}\n"))
+    } else {
+      expect (run.exit_code, printed.read_card(run.stdout)) == (0, expected)
     }
   })
 }

@@ -87,6 +87,16 @@ pub spec fn follows_handicaps(entries: [Entry]) -> Bool {
   }
 }
 
+// Whether the strokes between any two players, counting those given back, differ by at most one
+// from hole to hole.
+pub spec fn is_even(entries: [Entry]) -> Bool {
+  every a in entries, b in entries, x in 0..18, y in 0..18 {
+    a.strokes.size == 18
+      and b.strokes.size == 18
+      and (a.strokes[x] - b.strokes[x]) - (a.strokes[y] - b.strokes[y]) <= 1
+  }
+}
+
 // Returns an entry for each player, in the same order.
 pub fn allocate(format: Format, competitors: [Competitor], source: Source) -> List<Entry> {
   require competitors.size == format.player_count

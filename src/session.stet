@@ -24,6 +24,11 @@ pub fn run(courses: [Course]) {
     matches.follows_handicaps(matches.allocate(format, competitors, source))
   }
 
+  // On every card, the strokes between any two players differ by at most one from hole to hole.
+  claim before card.render(format, _, competitors, source) {
+    matches.is_even(matches.allocate(format, competitors, source))
+  }
+
   // Everyone who has been entered in this run, as they were last entered, for Tab to complete. It's
   // searched at each question, so it stays empty in a pipe, which has no Tab and may be very long.
   var known = List<Player>()
