@@ -1,22 +1,15 @@
 # Notes
 
 ## Open questions
-1. **Should rule 5 give way when each player goes by their own tee's stroke indexes?** The ticket that
-   added this doesn't mention the rule, but in some fourballs both can't hold. At Heatherdown, a White
-   player who receives 3 has a stroke on hole 2, and a Red player who receives 4 has none there. The
-   rule is kept: in just those matches `each` is refused, and the secretary names a tee. That's about
-   one in five fourballs with two on Red, two on White and handicaps from 5 to 28, and never a singles.
-2. **Should two players on different lists also have to be even with each other?** Rules 3 and 5 are
-   taken as written: 3 is about my own row, and 5 about a strictly lower handicap. So with `each`, two
-   players off the same handicap may have their strokes on different holes, and the gap between two
-   players may be two strokes wider on one hole than on another. Those cards are printed.
+None.
 
 ## Rules that must always hold
 1. My playing handicap is the one that my index, my own tee, the allowance and the difference in par
    give.
 2. Over the eighteen holes, the strokes between me and any other player add up exactly to the
    difference in our playing handicaps.
-3. No hole gives me more than one stroke more than any other.
+3. No hole gives me more than one stroke more than any other. On every card, the strokes between me and
+   any other player, counting those given back, differ by at most one from hole to hole.
 4. My strokes come in the order of the match's one list of stroke indexes, or on a card made with
    `each`, of my own tee's. Only a plus playing handicap gives strokes back, and in reverse order.
 5. Whatever our tees, a player with a lower playing handicap never gets more strokes than I do on any
@@ -49,7 +42,8 @@
 - `Stroke indexes from` offers each tee in play once, in the order first picked, and searches no
   others. So with Red and Winter Yellow in play, `yellow` picks Winter Yellow.
 - If `each` would break rule 5, the refusal names the first hole where it would, and two players. On a
-  hole, giving back fewer strokes counts as getting more.
+  hole, giving back fewer strokes counts as getting more. If it would break only rule 3, the refusal
+  names the first such pair of players, and the first holes on which the later one is best and worst off.
 - A card made with `each` has a row of stroke indexes for every tee in play, even two with one list.
 - Two tees with the same rating, slope and par are still two tees, and get the card for mixed tees.
 - In a fourball, everyone's strokes are counted from the same handicap, so the card doesn't record who

@@ -84,8 +84,13 @@ The heading then ends `stroke indexes from each tee`, and both nines have a row 
     │ Bob         │    │    │    │    │    │    │    │    │    │   0 │
     └─────────────┴────┴────┴────┴────┴────┴────┴────┴────┴────┴─────┘
 
-In a fourball, two lists can give a player more strokes on a hole than someone with a higher playing
-handicap. No card may do that, so in such a match `each` is refused, and you name one tee instead:
+Two lists can make the strokes between two players uneven. If they would differ by more than one
+between two holes, counting those given back, `each` is refused, and you name one tee instead:
+
+    With each, Bob would be two strokes better off against Ann on hole 11 than on hole 6. Name one tee.
+
+In a fourball, they can even give a player more strokes on a hole than someone with a higher playing
+handicap. Then the refusal says that:
 
     With each, Cy would get more strokes than Ann on hole 2, off a lower handicap. Name one tee.
 
@@ -118,8 +123,9 @@ Proved, for any players and tees within the ranges in NOTES.md:
 - The match is played off the lowest player if nobody is plus, off scratch if only some are, and off
   the one nearest scratch if everyone is. Nobody receives or gives back more than their own playing
   handicap.
-- On a player's row, no hole has more than one stroke more than another. The strokes between two players
-  are as evenly spread if both go by the same list of stroke indexes. With `each`, they may not be.
+- On a player's row, no hole has more than one stroke more than another. On every card, the strokes between
+  any two players, counting those given back, are as evenly spread. With `each`, that's checked every
+  time, and no card is made if it fails.
 - Strokes are received in the order of the match's stroke indexes, or with `each`, of the player's own
   tee's. Only a plus playing handicap gives any back, in reverse order.
 - Whichever list is used, a player's playing handicap and total of strokes are the same.
@@ -141,8 +147,7 @@ Proved, for any names and any answer:
   answer is taken for it.
 - The stroke indexes come from the tees in play. If those have one list, nothing is asked. If not, it's
   the list of the tee that was picked from among them, or each player's own if the answer was `each`.
-- `each` is refused for the stroke indexes only if a lower playing handicap would get more strokes on a
-  hole, which never happens in singles.
+- `each` is refused for the stroke indexes only if the strokes between two players would be uneven.
 
 No proof covers reading the course file or a typed index, wording the questions, or printing the card.
 Nor is it proved that the search finds the right names, that the same name is always recognized, or

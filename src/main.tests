@@ -271,15 +271,6 @@ test "each is refused if a lower playing handicap would get more strokes on a ho
   })
 }
 
-test "with each, two players off the same handicap get their own tees' holes" with scenarios {
-  with_tool(() => {
-    card = read_card("f|Ann|11.0|Bob|10.0|Cy|11.0|Di|18.0|heath|each|red|yellow|white|red|each|")
-    expect playing_handicaps(card) == [12, 8, 12, 19]
-    expect holes_with(card, 0, 1) == [4, 7, 12, 14]
-    expect holes_with(card, 2, 1) == [2, 4, 12, 16]
-  })
-}
-
 // By their own tees, Bob would be two strokes better off on hole 11, and level on holes 6 and 15.
 const uneven_singles = "singles|Ann|+2.0|Bob|13.5|heath|each|red|white|"
 
@@ -294,6 +285,7 @@ test "each is refused if the strokes between two players would be uneven" with s
     (uneven_singles, uneven_reason("Bob", "Ann", 11, 6)),
     ("f|Ann|11.2|Bob|20.6|Cy|23.2|Di|25.9|{tees}", uneven_reason("Di", "Cy", 18, 13)),
     ("f|Ann|5.1|Bob|22.4|Cy|25.2|Di|12.4|{tees}", uneven_reason("Di", "Cy", 2, 14)),
+    (upset_fourball.replace("Cy|10.0", "Cy|11.0"), uneven_reason("Cy", "Ann", 2, 7)),
   )
   with_tool(() => {
     run = answer("{answers}each|red|")

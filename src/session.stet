@@ -4,7 +4,7 @@ import ./ask
 import ./card
 import ./courses { Course, Tee }
 import ./handicap { Index }
-import ./matches { Competitor, Format, Player, Source, Upset }
+import ./matches { Competitor, Format, Player, Source, Unevenness, Upset }
 import ./names
 
 pub fn run(courses: [Course]) {
@@ -165,13 +165,14 @@ fn ask_stroke_index_source(format: Format, competitors: [Competitor]) -> Source 
 
   claim if succeeds {
     matches.follows_handicaps(matches.allocate(format, competitors, result))
+      and matches.is_even(matches.allocate(format, competitors, result))
   }
 
-  // The only answer that it turns down is "each", and only if that would break the claim above.
+  // The only answer that it turns down is "each", and only if the strokes would be uneven.
   claim every ask_tee_or_each(_, _) returned picked {
     if picked is some(tee) {
       succeeds and result == :one_tee(tee)
-    } else if matches.follows_handicaps(matches.allocate(format, competitors, :each_tee)) {
+    } else if matches.is_even(matches.allocate(format, competitors, :each_tee)) {
       succeeds and result is :each_tee
     }
   }
@@ -185,16 +186,28 @@ fn ask_stroke_index_source(format: Format, competitors: [Competitor]) -> Source 
   loop {
     if ask_tee_or_each("Stroke indexes from", tees) is some(tee) { return :one_tee(tee) }
 
-    // With two lists, a lower playing handicap may get more strokes on a hole. No card may do that.
+    // With two lists, the strokes between two players may be uneven, and a lower playing handicap
+    // may even get more strokes on a hole. That's the plainer reason, so it's given first.
     entries = matches.allocate(format, competitors, :each_tee)
-    upset = matches.find_upset(entries) else return :each_tee
-    ask.refuse(upset_text(upset))
+    proof if matches.is_even(entries) { matches.even_follows_handicaps(entries) }
+    if matches.find_upset(entries) is some(upset) {
+      ask.refuse(upset_text(upset))
+    } else {
+      unevenness = matches.find_unevenness(entries) else return :each_tee
+      ask.refuse(unevenness_text(unevenness))
+    }
   }
 }
 
 fn upset_text(upset: Upset) -> Text {
   "With each, {upset.lower.player.name} would get more strokes than {upset.higher.player.name} "
     + "on hole {upset.hole + 1}, off a lower handicap. Name one tee."
+}
+
+fn unevenness_text(found: Unevenness) -> Text {
+  "With each, {found.entry.player.name} would be two strokes better off against "
+    + "{found.other.player.name} on hole {found.better_hole + 1} than on hole "
+    + "{found.worse_hole + 1}. Name one tee."
 }
 
 // Returns none if the answer is "each".

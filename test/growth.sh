@@ -28,7 +28,7 @@ echo "Heath,Red,73.0,128,73,$(seq -s ' ' 18)" >> courses.csv
 repeat 6000 'singles|Ann &|1|Bob &|2|heath|each|red|white|red' | tr '|' '\n' > answers
 check 'many mixed matches' 0 6000
 
-repeat 6000 'fourball|Ann &|1|Bob &|2|Cat &|25|Dee &|50|heath|each|red|white|red|white|each' \
+repeat 6000 'fourball|Ann &|1|Bob &|2|Cat &|18.5|Dee &|50|heath|each|red|white|red|white|each' \
   | tr '|' '\n' > answers
 check 'many matches by the stroke indexes of each tee' 0 6000
 
