@@ -854,6 +854,18 @@ test "a terminal that can't draw a menu asks for more of the name" with scenario
   })
 }
 
+test "while another program has the cards, the terminal is never taken over" with scenarios {
+  with_tool(() => {
+    app = start_command("courses.csv", has_piped_output: true, has_terminal: true)
+    press(app, "s\rAnn\r+2.3\rBob\r12.4\rkings\r", "That could be")
+    app.type_text("heath\rwh\r{fourball.replace("|", "\r")}quit\r")
+    expect app.wait_for_exit(1s) == 0
+    expect app.stdout() == answer(singles + fourball).stdout
+    expect not app.terminal_output().contains(escape)
+    expect app.terminal_output().count("Match (") == 3
+  })
+}
+
 test "Tab completes a player from an earlier match, with their latest index" with scenarios {
   with_tool(() => {
     app = start_command("courses.csv", has_terminal: true)

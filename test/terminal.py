@@ -73,3 +73,24 @@ def expect_card_in_file():
 for _ in range(20):
     expect_card_on_screen(f"{COMMAND} | tee cards.txt")
     expect_card_in_file()
+
+# It's the same whether the other program writes at once, late, or a line at a time.
+TRICKLE = "while IFS= read -r line; do printf '%s\\n' \"$line\"; sleep 0.005; done"
+os.mkfifo("named_pipe")
+for command in [
+    COMMAND,
+    f"{COMMAND} | cat",
+    f"{COMMAND} 2>&1 | cat",
+    f"{COMMAND} | (sleep 1; cat)",
+    f"{COMMAND} | sed -u ''",
+    f"{COMMAND} | {TRICKLE}",
+    f"cat named_pipe & {COMMAND} > named_pipe",
+]:
+    expect_card_on_screen(command)
+
+# With the cards in a file, there are still Tab and the menus.
+terminal = Terminal(f"{COMMAND} > cards.txt")
+menu = [("quit):", "l"), ("Which one?", "sing")]
+terminal.wait_for("quit):", terminal.answer(menu + MATCH[1:-1] + [(MATCH[-1][0], "w\t")]))
+terminal.quit()
+expect_card_in_file()
