@@ -14,7 +14,11 @@ and Enter by itself lists them all. Tab completes courses, tees, and players fro
 After the card it asks for the next match, until you type `quit` or Ctrl-D.
 
 Questions go to standard error and cards to standard output, so `> cards.txt` saves the cards for
-printing. Answers can be piped in, one to a line:
+printing. To see them too, use `| tee cards.txt`. While the cards go to another program like that,
+the questions are plain, with no Tab or menus, and the question about the next match comes just above
+each card. Answer it once the card has appeared, or press Enter to see it again.
+
+Answers can be piped in, one to a line:
 
     printf '%s\n' singles Ann +2.3 Bob 17 heath white | out/strokes courses.csv
 
@@ -165,6 +169,7 @@ Only tested:
   way.
 - Bad files and answers are refused, and Tab, the menus, Ctrl-C, Ctrl-D and the exit codes work as
   described. These are tried on fixed examples, with a simulated terminal for the keys.
+- A card that's piped to another program reaches the screen whole. That's tried at a real terminal.
 
 Checked as the program runs: each number is in its range when it's read, and a match has two or four
 players to suit its format.

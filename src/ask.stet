@@ -1,6 +1,7 @@
 // Asks the secretary questions. They go to standard error, so that standard output has only cards.
 //
-// A terminal gets line editing, completion and menus. Anything else gets plain lines.
+// A terminal gets line editing, completion and menus, unless another program has the cards.
+// Anything else gets plain lines.
 import io
 import screen_io
 import system
@@ -14,9 +15,10 @@ import ./search
 // Why no more answers can be had.
 pub type Stop = input_ended | answer_refused | interrupted
 
-// Returns the line that's typed. Tab completes it to one of `suggestions`.
-pub fn line(question: Str, suggestions: [Text]) -> Text {
-  if not is_typed_live() { return plain_line(question) }
+// Returns the line that's typed. Tab completes it to one of `suggestions`. `is_asked` is what
+// `ask_before_card` returned.
+pub fn line(question: Str, suggestions: [Text], is_asked: Bool = false) -> Text {
+  if is_asked or not may_take_terminal() { return plain_line(question, is_asked) }
   var input = prompt.Input.new("{question}: ", [])
   answer = terminal.prompt(screen => with screen_io.ScreenIo = screen {
     input.read(complete: typed => complete(typed, suggestions))
@@ -43,9 +45,9 @@ fn complete(typed: Str, suggestions: [Text]) -> Completions {
   Completions { start: 0, candidates }
 }
 
-fn plain_line(question: Str) -> Text {
+fn plain_line(question: Str, is_asked: Bool = false) -> Text {
+  if not is_asked { write_question(question) }
   loop {
-    _ = Stderr.write("{question}: ".bytes)
     typed = io.read_stdin_line(system.no_limit) else {
       io.print_error("")
       fail Stop.input_ended
@@ -55,10 +57,33 @@ fn plain_line(question: Str) -> Text {
     if not is_typed_live() { io.print_error(typed.utf8_lossy()) }
     if typed.utf8() is some(text) { return text }
     refuse("That isn't UTF-8 text.")
+    write_question(question)
   }
 }
 
+fn write_question(question: Str) { _ = Stderr.write("{question}: ".bytes) }
+
 pub fn is_typed_live() -> Bool { Terminal.is_terminal(:input) }
+
+// Whether the cards may go to another program, such as tee, which can put one on the questions'
+// screen at any moment. If there's no telling where they go, it's safer to suppose so.
+fn is_screen_shared() -> Bool {
+  if Terminal.is_terminal(:output) or not Terminal.is_terminal(:error) { return false }
+  output = io.stat("/dev/stdout") catch _ { return true }
+  output?.kind is not some(:file | :char_device)
+}
+
+// Line editing and menus put the terminal in raw mode, where the lines that another program writes
+// don't start at the left edge.
+fn may_take_terminal() -> Bool { is_typed_live() and not is_screen_shared() }
+
+// If another program has the cards, the question that follows one could land in the middle of it.
+// So this asks it now, and returns whether it did.
+pub fn ask_before_card(question: Str) -> Bool {
+  if not (is_typed_live() and is_screen_shared()) { return false }
+  write_question(question)
+  true
+}
 
 // Says what's wrong with an answer, and returns if the question can be asked again. In a pipe it
 // can't, since the next line was written for the next question.
@@ -79,7 +104,7 @@ pub fn pick(question: Str, choices: [Text]) -> Size {
   }
 
   // It doesn't ask again once an answer has named a choice.
-  claim before line(_, _) {
+  claim before line(_, _, _) {
     every resolve(_, _) returned at { at is none }
   }
 
@@ -108,7 +133,7 @@ pub fn pick_or_word(question: Str, choices: [Text], word: Str) -> Size? {
   }
 
   // It doesn't ask again once an answer has named a choice.
-  claim before line(_, _) {
+  claim before line(_, _, _) {
     every resolve(_, _) returned at { at is none }
   }
 
@@ -153,7 +178,7 @@ pub fn resolve(typed: Str, choices: [Text]) -> Size? {
 
 // Offers a menu. Returns none after Esc, or if there can't be a menu and more has to be typed.
 fn choose(options: [Text]) -> Size? {
-  if not is_typed_live() { return refuse_as_ambiguous(options) }
+  if not may_take_terminal() { return refuse_as_ambiguous(options) }
   outcome = terminal.prompt(screen => with screen_io.ScreenIo = screen {
     menu.show("Which one?", options)
   }) catch terminal.NoTerminal(_) {

@@ -858,11 +858,13 @@ test "while another program has the cards, the terminal is never taken over" wit
   with_tool(() => {
     app = start_command("courses.csv", has_piped_output: true, has_terminal: true)
     press(app, "s\rAnn\r+2.3\rBob\r12.4\rkings\r", "That could be")
-    app.type_text("heath\rwh\r{fourball.replace("|", "\r")}quit\r")
+    app.type_text("heath\rwh\r{fourball.replace("|", "\r")}\rquit\r")
     expect app.wait_for_exit(1s) == 0
     expect app.stdout() == answer(singles + fourball).stdout
     expect not app.terminal_output().contains(escape)
-    expect app.terminal_output().count("Match (") == 3
+
+    // It's asked once for each card and for quit, and again after the blank line.
+    expect app.terminal_output().count("Match (") == 4
   })
 }
 

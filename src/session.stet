@@ -7,6 +7,8 @@ import ./handicap { Index }
 import ./matches { Competitor, Format, Player, Source, Unevenness, Upset }
 import ./names
 
+const format_question = "Match (singles, fourball or quit)"
+
 pub fn run(courses: [Course]) {
   // A card is for the course that was last picked, for the tees that were picked at that course,
   // and for the stroke indexes that were settled for those tees.
@@ -32,7 +34,8 @@ pub fn run(courses: [Course]) {
   // Everyone who has been entered in this run, as they were last entered, for Tab to complete. It's
   // searched at each question, so it stays empty in a pipe, which has no Tab and may be very long.
   var known = List<Player>()
-  while ask_format() is some(format) {
+  var is_format_asked = false
+  while ask_format(is_format_asked) is some(format) {
     var players = List<Player>()
     for _ in 0..format.player_count {
       name = ask_name(players, known)
@@ -47,16 +50,18 @@ pub fn run(courses: [Course]) {
     course = ask_course(courses)
     competitors = ask_tees(course, players)
     source = ask_stroke_index_source(format, competitors)
+    is_format_asked = ask.ask_before_card(format_question)
     io.write_stdout("\n{card.render(format, course.name, competitors, source)}\n")
   }
 }
 
 // Returns none when the secretary has no more matches.
-fn ask_format() -> Format? {
+fn ask_format(take is_asked: Bool) -> Format? {
   choices: List<Text> = Format.all.map(format => "{format.name}") + ["quit"]
   loop {
     {
-      typed = ask.line("Match (singles, fourball or quit)", choices)
+      typed = ask.line(format_question, choices, is_asked)
+      is_asked = false
       if typed.is_blank() { continue }
       if ask.resolve(typed, choices) is some(at) { return Format.from_name(choices[at]) }
     } catch ask.Stop(:input_ended) {
