@@ -4,6 +4,7 @@ import extra/tui
 import server/scenarios { CommandResult, HostProcess, becomes_true, run_command, start_command }
 import ./by_hand { Golfer, tenths_text }
 import ./printed
+import ./viewer
 
 const sample_courses: [u8] = embed "../courses.csv"
 const bad_courses = """
@@ -512,6 +513,37 @@ test "a match can't have two players whose names look the same" with scenarios {
   with_tool(() => {
     run = answer("s|Ann Lee|1|Ann\u{a0}Lee|9|heath|white|")
     expect (run.exit_code, run.stdout) == (1, "")
+  })
+}
+
+fn read_card_in_viewer(answers: Str) -> printed.Card {
+  run = answer(answers)
+  expect run.exit_code == 0
+  printed.read_card(viewer.show(run.stdout))
+}
+
+test "a player with a right-to-left name has her numbers and dots in their columns" with scenarios {
+  name = each("سارة", "שרה")
+  with_tool(() => {
+    card = read_card_in_viewer("singles|{name}|14.0|Bob|10.0|heath|white|")
+    shown = viewer.show(name)
+    expect card.players[0]
+      == printed.Summary { name: shown, index_tenths: 140, course: 17, playing: 17, total: 5 }
+    expect (card.front.rows[0].name, card.back.rows[0].name) == (shown, shown)
+    expect holes_with(card, 0, 1) == [2, 4, 7, 12, 16]
+  })
+}
+
+test "a tee with a right-to-left name leaves its numbers in their columns" with scenarios {
+  name = "אדום"
+  with_courses(sample_courses.replace("Red", name), () => {
+    card = read_card_in_viewer("{red_and_white.replace("red", name)}each|")
+    shown = viewer.show(name)
+    expect (card.players[0].name, card.players[0].index_tenths) == ("Ann", 140)
+    expect card.players[0].own_tee?.name == shown
+    expect workings(card)[0] == (16, 1, 17, 5)
+    expect card.front.index_rows[0]
+      == printed.IndexRow { label: "{shown} index", stroke_indexes: red_list[..9] }
   })
 }
 
