@@ -1,8 +1,10 @@
 import random
+import unicode
 import ./handicap { Index }
 import ./matches { Player }
 import ./printed
 import ./strokes { StrokeIndexes }
+import ./viewer
 
 const odd_out: List<Int> = [7, 3, 15, 1, 11, 17, 5, 13, 9, 8, 16, 2, 12, 6, 18, 4, 14, 10]
 
@@ -264,4 +266,76 @@ test "a card by each tee's stroke indexes has a row for each tee" {
     • a stroke received   + a stroke given back
 
     """
+}
+
+// Words of either direction, and what takes its direction from its neighbors.
+const name_parts: List<Text> = [
+  "سارة",
+  "שרה",
+  "א",
+  "\u{301}ב",
+  "שָׂרָה",
+  "Ann",
+  "松",
+  "7",
+  "٣",
+  "'",
+  "?",
+  "│",
+  "A  ב",
+]
+
+fn draw_name(edit rng: random.Rng) -> Text {
+  parts = List.filled_by(1 + rng.below(3), _ => name_parts[rng.below(name_parts.size)])
+  parts.join(if rng.below(2) == 0 { " " } else { "" })
+}
+
+// `names` has the course's, four players' and four tees'. If `is_by_each` is none, they all play
+// the first tee.
+fn render_named(format: Format, names: [Text], indexes: [Index], is_by_each: Bool?) -> Text {
+  competitors = List.filled_by(format.player_count, at => {
+    tee_at = if is_by_each is none { 0 } else { at }
+    tee = white(Difficulty { rating: 72.4, slope: 131, par: 70 + tee_at }, odd_out)
+    Competitor {
+      player: Player { name: names[1 + at], index: indexes[at] },
+      tee: Tee { ..tee, name: names[5 + tee_at] },
+    }
+  })
+
+  source: Source = if is_by_each == true { :each_tee } else { :one_tee(competitors[0].tee) }
+  render(format, names[0], competitors, source)
+}
+
+test "in a viewer, any names are shown just where plain ones of their width would be" (
+  format: Format,
+  indexes: [Index; 4],
+  is_by_each: Bool?,
+  seed: u64,
+) {
+  var rng = random.new(seed), names = List<Text>(), plain_names = List<Text>()
+  for letter in "αβγδεζηθι".chars {
+    name = draw_name(edit rng)
+    plain_names.push("{letter}".repeat(unicode.display_width(name)))
+    names.push(name)
+  }
+
+  var expected = render_named(format, plain_names, indexes, is_by_each)
+  var expected_in_old_viewer = expected
+  for at, name in names {
+    expected = expected.replace(plain_names[at], viewer.show(name))
+    expected_in_old_viewer =
+      expected_in_old_viewer.replace(plain_names[at], viewer.show("\u{200e}{name}"))
+  }
+
+  card = render_named(format, names, indexes, is_by_each)
+  expect viewer.show(card) == expected
+
+  // A viewer from before Unicode had isolates ignores them.
+  expect viewer.show(card.replace("\u{2068}", "").replace("\u{2069}", "")) == expected_in_old_viewer
+}
+
+test "a card with no right-to-left text has no marks of direction" {
+  name = each(awkward_names + ["Ann\u{feff}", "Ann\u{5b8}", "Ali\u{200c}reza", "Ωμέγα", "राम"])
+  card = render_named(:fourball, List.filled(9, name), [1.0, 2.0, 3.0, 4.0], true)
+  expect not card.char_list().any(char => char != '\n' and char.is_unsafe_to_print())
 }
