@@ -21,6 +21,7 @@ None.
 9. If the tees in play have different stroke indexes, the program never chooses between them for the
    secretary.
 10. Whichever list is used, my playing handicap and my total of strokes are the same.
+11. Whatever our names, my numbers and dots are shown in their own columns.
 
 ## Other rules
 - An index runs from +54.0 to 54.0, in tenths. A minus sign is refused, since it could mean either.
@@ -32,6 +33,8 @@ None.
 - Names that differ only in case, in invisible characters, or in the kind or number of spaces between
   their words are the same name. A course can't have two tees of one name, nor a match two players. A
   name can't be blank or hold control characters.
+- On a card, a name with any right-to-left text, Arabic digits included, has invisible marks of
+  direction around it: U+200E and U+2068 before, and U+2069 and U+200E after. No other name has any.
 - A search ignores case and accents, and a whole name picks that choice even if others contain it.
   Typing in an open menu narrows it, and there a capital matches only a capital.
 - If there's only one course or tee to pick from, Enter by itself picks it.

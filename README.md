@@ -41,7 +41,8 @@ The card begins like this, and goes on with the back nine:
     │ Bob          │  • │  • │  • │ •• │  • │  • │  • │  • │  • │  10 │
     └──────────────┴────┴────┴────┴────┴────┴────┴────┴────┴────┴─────┘
 
-Take one off your score for each `•`, and add one for each `+`.
+Take one off your score for each `•`, and add one for each `+`. Names in Arabic, Hebrew and other
+right-to-left scripts read in their own direction, and the rest of the card stays in its columns.
 
 ## Mixed tees
 At a course with two or more tees, answer the tee question with the whole word `each`, and it asks for
@@ -163,6 +164,7 @@ Only tested:
 - Other columns and empty rows in the course file are ignored, wherever generated files put them.
 - Thousands of piped matches, or of courses or tees, take only seconds.
 - The card shows what was worked out. Every name, number and mark on generated cards is read back.
+- Right-to-left names move nothing else. Generated cards are laid out by a model of Unicode's rules.
 - The card is for the players, course, tees and stroke indexes that were entered, with allowances of
   100% and 90%, and lists each tee once. Whole runs on generated course files, with one tee, with mixed
   tees and with each tee's stroke indexes, are compared with cards that are worked out a second, slower

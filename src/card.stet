@@ -2,6 +2,7 @@
 import unicode
 import extra/prompt/tables
 import ./courses { Tee }
+import ./direction { isolate }
 import ./handicap { Difficulty, handicap_text, index_text }
 import ./matches { Competitor, Entry, Format, Source }
 
@@ -32,18 +33,18 @@ pub fn render(format: Format, course_name: Str, competitors: [Competitor], sourc
 
 fn heading(format: Format, course_name: Str, tee: Tee) -> Text {
   Difficulty { rating, slope, par } = tee.difficulty
-  "{format.title} at {course_name}, {tee.name} tee\n"
+  "{format.title} at {isolate(course_name)}, {isolate(tee.name)} tee\n"
     + "Rating {rating}, slope {slope}, par {par}, allowance {format.allowance}%\n"
 }
 
 fn mixed_heading(format: Format, course_name: Str, tees: [Tee], source: Source) -> Text {
-  var text = "{format.title} at {course_name}, mixed tees\n"
+  var text = "{format.title} at {isolate(course_name)}, mixed tees\n"
   for tee in tees {
     Difficulty { rating, slope, par } = tee.difficulty
-    text.add("{tee.name} tee: rating {rating}, slope {slope}, par {par}\n")
+    text.add("{isolate(tee.name)} tee: rating {rating}, slope {slope}, par {par}\n")
   }
 
-  source_name: Str = if source is :one_tee(tee) { tee.name } else { "each tee" }
+  source_name: Text = if source is :one_tee(tee) { isolate(tee.name) } else { "each tee" }
   text + "Allowance {format.allowance}%, stroke indexes from {source_name}\n"
 }
 
@@ -51,7 +52,7 @@ fn handicaps(entries: [Entry]) -> Text {
   var rows: List<List<Text>> = [["Player", "Index", "Course", "Playing", "Strokes"]]
   for entry in entries {
     rows.push([
-      entry.player.name,
+      isolate(entry.player.name),
       index_text(entry.player.index),
       handicap_text(entry.course_handicap),
       handicap_text(entry.playing_handicap),
@@ -59,7 +60,7 @@ fn handicaps(entries: [Entry]) -> Text {
     ])
   }
 
-  unicode.format_table(rows, [:left, :right, :right, :right, :left])
+  columns(rows, [:left, :right, :right, :right, :left])
 }
 
 fn mixed_handicaps(entries: [Entry]) -> Text {
@@ -68,8 +69,8 @@ fn mixed_handicaps(entries: [Entry]) -> Text {
   ]
   for entry in entries {
     rows.push([
-      entry.player.name,
-      entry.tee.name,
+      isolate(entry.player.name),
+      isolate(entry.tee.name),
       index_text(entry.player.index),
       handicap_text(entry.course_handicap),
       "{entry.for_par}",
@@ -78,7 +79,11 @@ fn mixed_handicaps(entries: [Entry]) -> Text {
     ])
   }
 
-  unicode.format_table(rows, [:left, :left, :right, :right, :right, :right, :left])
+  columns(rows, [:left, :left, :right, :right, :right, :right, :left])
+}
+
+fn columns(rows: [List<Text>], align: [unicode.Align]) -> Text {
+  direction.lay_out(rows, cells => unicode.format_table(cells, align))
 }
 
 fn total_text(total: Int) -> Text {
@@ -90,7 +95,7 @@ fn grid(nine: Nine, source: Source, tees: [Tee], entries: [Entry]) -> Text {
   end = start + 9
   index_rows: List<List<Text>> = match source {
     :one_tee(tee) => [index_row("Stroke index", tee, start)]
-    :each_tee => tees.map(tee => index_row("{tee.name} index", tee, start))
+    :each_tee => tees.map(tee => index_row("{isolate(tee.name)} index", tee, start))
   }
 
   holes = List.filled_by(9, at => "{start + at + 1}".pad_start(2))
@@ -99,7 +104,8 @@ fn grid(nine: Nine, source: Source, tees: [Tee], entries: [Entry]) -> Text {
     + entries.map(entry => player_row(entry.player.name, entry.strokes[start..end]))
 
   align: List<unicode.Align> = [:left] + List.filled(10, unicode.Align.right)
-  tables.render(rows, tables.Options { align, row_separators: true })
+  options = tables.Options { align, row_separators: true }
+  direction.lay_out(rows, cells => tables.render(cells, options))
 }
 
 fn index_row(label: Str, tee: Tee, start: Size) -> List<Text> {
@@ -107,7 +113,7 @@ fn index_row(label: Str, tee: Tee, start: Size) -> List<Text> {
 }
 
 fn player_row(name: Str, strokes: [Int]) -> List<Text> {
-  row(name, strokes.map(on_hole => marks(on_hole)), subtotal_text(strokes.sum()))
+  row(isolate(name), strokes.map(on_hole => marks(on_hole)), subtotal_text(strokes.sum()))
 }
 
 fn row(label: Str, holes: [Text], total: Str) -> List<Text> { [copy label] + holes + [copy total] }
