@@ -96,7 +96,8 @@ test "each number is held to its range" {
 }
 
 test "a course or tee is refused if its name couldn't be seen or printed" {
-  name = each("\u{200b}", "\u{a0}", "Red\u{1b}[2J", "Red\tTee", "\"Red\nTee\"")
+  name =
+    each("\u{200b}", "\u{a0}", "\u{301}", "\u{2800}", "Red\u{1b}[2J", "Red\tTee", "\"Red\nTee\"")
   expect refusal("{name},White,72.4,131,72,{indexes}")
     == "line 2: the course needs a printable name"
   expect refusal("Heath,{name},72.4,131,72,{indexes}") == "line 2: the tee needs a printable name"

@@ -547,6 +547,16 @@ test "a tee with a right-to-left name leaves its numbers in their columns" with 
   })
 }
 
+test "a name of only an accent or a Braille blank is refused, but a sign will do" with scenarios {
+  name = each("\u{301}", "\u{2800}")
+  with_tool(() => {
+    run = answer("s|{name}|1|Bob|9|heath|white|")
+    expect (run.exit_code, run.stdout) == (1, "")
+    expect run.stderr.contains("\nA player needs a printable name.\n")
+    expect read_card("s|?|1|Bob|9|heath|white|").players[0].name == "?"
+  })
+}
+
 table Mistake | answers: Str                            | reason: Str {
   format      | "foursomes|"                            | "Nothing matches that. The choices are: singles; fourball; quit"
   no_name     | "s| |"                                  | "A player needs a printable name."
