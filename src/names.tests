@@ -27,3 +27,31 @@ test "no invisible character makes a new name, wherever it is" {
 test "any character that can be seen makes a new name" (char: Char) {
   if not is_invisible(char) { expect not are_same("Ann{char}", "Ann") }
 }
+
+// The characters that Unicode counts as letters or symbols, but draws as an empty space.
+const blanks = "\u{115f}\u{1160}\u{2800}\u{3164}\u{ffa0}\u{13441}\u{13442}\u{1d159}"
+
+test "a name is refused if it has only accents and blanks, or would take up no room" {
+  unseen = chars_where(char => {
+    unicode.category(char).label[0] is 'M' | 'Z'
+      or unicode.display_width("{char}") == 0
+      or blanks.contains("{char}")
+  })
+
+  for char in unseen {
+    expect read("{char}") is none
+    expect read("\u{301}{char} \u{2800}{char}\u{200b}") is none
+  }
+}
+
+test "one letter, digit or sign is enough for a name, whatever accents and blanks it has" {
+  seen = chars_where(char => {
+    unicode.category(char).label[0] is 'L' | 'N' | 'P' | 'S'
+      and unicode.display_width("{char}") > 0
+      and not blanks.contains("{char}")
+  })
+
+  for char in seen {
+    expect read("\u{2800}{char}\u{301}") == "\u{2800}{char}\u{301}"
+  }
+}
