@@ -32,7 +32,7 @@ None.
   ignored.
 - Names that differ only in case, in invisible characters, or in the kind or number of spaces between
   their words are the same name. A course can't have two tees of one name, nor a match two players. A
-  name can't be blank or hold control characters.
+  name can't hold control characters, or have nothing but combining accents and blanks.
 - On a card, a name with any right-to-left text, Arabic digits included, has invisible marks of
   direction around it: U+200E and U+2068 before, and U+2069 and U+200E after. No other name has any.
 - A search ignores case and accents, and a whole name picks that choice even if others contain it.

@@ -5,11 +5,19 @@ import unicode
 pub fn read(typed: Str) -> Text? {
   name = unicode.trim(typed)
   chars = name.char_list()
-  if chars.all(is_invisible) or chars.any(char => char.is_unsafe_to_print()) { return none }
+  if chars.all(is_accent_or_blank) or chars.any(char => char.is_unsafe_to_print()) { return none }
   name
 }
 
 fn is_invisible(char: Char) -> Bool { char.is_space() or unicode.is_default_ignorable(char) }
+
+// The Braille blank, two hieroglyphs and a musical note's missing head are drawn as empty spaces.
+fn is_accent_or_blank(char: Char) -> Bool {
+  is_invisible(char)
+    or unicode.char_width(char) == 0
+    or unicode.category(char) is :nonspacing_mark | :spacing_mark | :enclosing_mark
+    or char is '\u{2800}' | '\u{13441}' | '\u{13442}' | '\u{1d159}'
+}
 
 // Returns what names are compared and searched by. It leaves out case, and what a reader can't be
 // expected to see: invisible characters, and the kind and number of spaces between words.
