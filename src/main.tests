@@ -516,6 +516,26 @@ test "a match can't have two players whose names look the same" with scenarios {
   })
 }
 
+test "a whole name is picked whichever apostrophe it's typed with" with scenarios {
+  file = """
+    course,tee,rating,slope,par,stroke indexes
+    St Anne’s,White,72.4,131,72,1 2 3 4 5 6 7 8 9 10 11 12 13 14 15 16 17 18
+    St Anne's Old,White,72.4,131,72,1 2 3 4 5 6 7 8 9 10 11 12 13 14 15 16 17 18
+    """
+  with_courses(file.bytes, () => {
+    card = read_card("s|O‘Neil|1|Bob|9|St Anne's|white|")
+    expect (card.heading[0], card.players[0].name) == ("Singles at St Anne’s, White tee", "O‘Neil")
+  })
+}
+
+test "a match can't have two players whose names differ only by an apostrophe" with scenarios {
+  with_tool(() => {
+    run = answer("s|O'Neil|1|O’Neil|9|heath|white|")
+    expect (run.exit_code, run.stdout) == (1, "")
+    expect run.stderr.contains("\nO’Neil is already in this match.")
+  })
+}
+
 fn read_card_in_viewer(answers: Str) -> printed.Card {
   run = answer(answers)
   expect run.exit_code == 0
