@@ -55,3 +55,8 @@ test "one letter, digit or sign is enough for a name, whatever accents and blank
     expect read("\u{2800}{char}\u{301}") == "\u{2800}{char}\u{301}"
   }
 }
+
+test "the three apostrophes are the same as one another, and as no other character" {
+  expect chars_where(char => unicode.is_printable(char) and are_same("O{char}N", "O'N"))
+    == ['\'', '‘', '’']
+}

@@ -30,8 +30,8 @@ test "no name that fits is left out of a long list" {
     == courses.filter(name => fits(name.lower_ascii(), "299")).sorted()
 }
 
-// With so few letters, drawn names often share them, or differ only by a capital, an accent or
-// their spacing.
+// With so few letters, drawn names often share them, or differ only by a capital, an accent,
+// their kind of apostrophe or their spacing.
 table Letter | written: Str | lower: Str | plain: Str {
   e          | "e"          | "e"        | "e"
   capital_e  | "E"          | "e"        | "e"
@@ -40,6 +40,9 @@ table Letter | written: Str | lower: Str | plain: Str {
   s          | "s"          | "s"        | "s"
   capital_s  | "S"          | "s"        | "s"
   sharp_s    | "ß"          | "ss"       | "ss"
+  apostrophe | "'"          | "'"        | "'"
+  opening    | "‘"          | "'"        | "'"
+  closing    | "’"          | "'"        | "'"
   space      | " "          | " "        | " "
   no_break   | "\u{a0}"     | " "        | " "
   unseen     | "\u{200b}"   | ""         | ""
