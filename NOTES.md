@@ -1,7 +1,10 @@
 # Notes
 
 ## Open questions
-None.
+1. **Should typing in an open menu also take `'`, `‘` and `’` as the same?** They're to be the same
+   wherever names are searched, but typing in a menu is to stay as it is, and it has. So typing `Anne's`
+   in a menu of St Anne’s and St Anne's Old leaves only the Old, as the menu shows before Enter.
+   Changing that means replacing the library's menu, or showing names in it with straight apostrophes.
 
 ## Rules that must always hold
 1. My playing handicap is the one that my index, my own tee, the allowance and the difference in par
@@ -30,13 +33,15 @@ None.
   row with more or fewer cells than the headings, ends the list there.
 - The course file is UTF-8. Its columns may come in any order, and other columns and empty rows are
   ignored.
-- Names that differ only in case, in invisible characters, or in the kind or number of spaces between
-  their words are the same name. A course can't have two tees of one name, nor a match two players. A
-  name can't hold control characters, or have nothing but combining accents and blanks.
+- Names that differ only in case, in invisible characters, in their apostrophes (`'`, `‘` or `’`), or in
+  the kind or number of spaces between their words are the same name. A course can't have two tees of
+  one name, nor a match two players. Cards print names as they were written.
+- A name can't hold control characters, or have nothing but combining accents and blanks.
 - On a card, a name with any right-to-left text, Arabic digits included, has invisible marks of
   direction around it: U+200E and U+2068 before, and U+2069 and U+200E after. No other name has any.
-- A search ignores case and accents, and a whole name picks that choice even if others contain it.
-  Typing in an open menu narrows it, and there a capital matches only a capital.
+- A search ignores case, accents and the kind of apostrophe, and a whole name picks that choice even if
+  others contain it. Typing in an open menu narrows it, and there a capital matches only a capital, and
+  an apostrophe only its own kind.
 - If there's only one course or tee to pick from, Enter by itself picks it.
 - If several names fit, Tab lists them or fills in the start that they share, but never a whole name.
 - `each` is only understood whole, and only at the two questions that offer it. Tab and the menu list

@@ -13,6 +13,9 @@ and then the course and tee. A few letters of a name are enough. If several name
 and Enter by itself lists them all. Tab completes courses, tees, and players from earlier matches.
 After the card it asks for the next match, until you type `quit` or Ctrl-D.
 
+The search takes your letters in order, but allows gaps between them. So at a course with no Red tee,
+`red` may pick Forward Tee Gold without asking. The card's heading names what was picked.
+
 Questions go to standard error and cards to standard output, so `> cards.txt` saves the cards for
 printing. To see them too, use `| tee cards.txt`. While the cards go to another program like that,
 the questions are plain, with no Tab or menus, and the question about the next match comes just above
@@ -160,7 +163,8 @@ that typing and the menus work.
 
 Only tested:
 - The search finds every name that fits. It's compared with a plain version, on generated names.
-- Names that differ only in spacing or invisible characters are the same. Every such character is tried.
+- Names that differ only in spacing, apostrophes or invisible characters are the same, and a name of only
+  accents and blanks is refused. Every such character is tried.
 - Other columns and empty rows in the course file are ignored, wherever generated files put them.
 - Thousands of piped matches, or of courses or tees, take only seconds.
 - The card shows what was worked out. Every name, number and mark on generated cards is read back.

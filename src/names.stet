@@ -20,11 +20,13 @@ fn is_accent_or_blank(char: Char) -> Bool {
 }
 
 // Returns what names are compared and searched by. It leaves out case, and what a reader can't be
-// expected to see: invisible characters, and the kind and number of spaces between words.
+// expected to see: invisible characters, whether an apostrophe is curly, and the kind and number of
+// spaces between words.
 pub fn key(name: Str) -> Text {
   var visible = ""
   for char in name.chars {
-    if not unicode.is_default_ignorable(char) { visible.push_char(char) }
+    if unicode.is_default_ignorable(char) { continue }
+    visible.push_char(if char is '‘' | '’' { '\'' } else { char })
   }
 
   unicode.name_key(unicode.words(visible).join(" "))
