@@ -75,6 +75,10 @@ test "matches follow one another until quit" with scenarios {
   })
 }
 
+test "a capital Q is enough to quit" with scenarios {
+  with_tool(() => { expect answer("Q|").exit_code == 0 })
+}
+
 // Ann is on Red and Bob on White, whose stroke indexes differ. One more answer is needed.
 const red_and_white = "singles|Ann|14.0|Bob|10.0|heath|each|red|white|"
 
@@ -579,6 +583,7 @@ test "a name of only an accent or a Braille blank is refused, but a sign will do
 
 table Mistake | answers: Str                            | reason: Str {
   format      | "foursomes|"                            | "Nothing matches that. The choices are: singles; fourball; quit"
+  stray_t     | "t|"                                    | "Nothing matches that. The choices are: singles; fourball; quit"
   no_name     | "s| |"                                  | "A player needs a printable name."
   same_name   | "s|Ann|1|ann|"                          | "ann is already in this match. Add an initial to tell two players apart."
   index       | "s|Ann|-2|"                             | "Write an index like 12.4, up to 54.0, or like +2.3 for a plus handicap."
