@@ -79,6 +79,24 @@ test "a capital Q is enough to quit" with scenarios {
   with_tool(() => { expect answer("Q|").exit_code == 0 })
 }
 
+// These can spell parts of quit in any order, and can't pick a kind of match.
+const quit_letters: List<Text> = ["q", "u", "i", "t", "Q", "U", "T", "ú", " "]
+
+test "only the start of quit ends a run with nothing to report" (seed: u64) with scenarios {
+  var rng = random.new(seed), typed = ""
+  if rng.below(2) == 0 { typed.add(["q", "QU", "Qui", "quiT"][rng.below(4)]) }
+  for _ in 0..rng.below(4) { typed.add(quit_letters[rng.below(quit_letters.size)]) }
+  with_tool(() => {
+    run = answer("{typed}|{singles}")
+    if typed.is_blank() {
+      expect (run.exit_code, run.stdout) == (0, answer(singles).stdout)
+    } else {
+      is_quit = typed.trim().lower_ascii() is "q" | "qu" | "qui" | "quit"
+      expect (run.exit_code, run.stdout) == (if is_quit { 0 } else { 1 }, "")
+    }
+  })
+}
+
 // Ann is on Red and Bob on White, whose stroke indexes differ. One more answer is needed.
 const red_and_white = "singles|Ann|14.0|Bob|10.0|heath|each|red|white|"
 
@@ -762,6 +780,18 @@ test "at a terminal, a mistake is asked about again" with scenarios {
     press(app, "s\rAnn\r124\r", "Write an index like 12.4")
     press(app, "12.4\rBob\r0\rzzz\r", "Nothing matches that.")
     press(app, "heath\rwhite\r", "Ann      12.4      15       15  receives 15")
+  })
+}
+
+test "at a terminal, a part of quit is asked about again, but quit can be chosen in a menu"
+    with scenarios {
+  with_tool(() => {
+    app = start_command("courses.csv", has_terminal: true)
+    press(app, "it\r", "Nothing matches that.")
+    open_menu(app, "u")
+    press(app, "t", "Which one? t")
+    app.type_text("\r")
+    expect app.wait_for_exit(1s) == 0
   })
 }
 
