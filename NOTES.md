@@ -59,6 +59,7 @@
 - At a terminal, a bad answer is asked for again. In a pipe, a bad or ambiguous answer stops the
   program, since the lines after it would answer the wrong questions. Earlier cards are still printed.
 - Blank lines between matches are skipped.
+- Without a menu, only `q`, `qu`, `qui` or `quit` quits, in any case and with any spaces around it.
 - Ctrl-D ends the input, in a menu as at a question. Between matches, that's the same as `quit`.
 - Nothing is saved. Tab remembers players only until the program ends.
 - The exit code is 1 for a bad piped answer or input that ends within a match, 2 for a bad command line

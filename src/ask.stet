@@ -168,7 +168,7 @@ pub fn resolve(typed: Str, choices: [Text]) -> Size? {
 
   candidates = search.candidates(choices, typed)
   if candidates.is_empty() {
-    refuse("Nothing matches that. The choices are: {choices.join("; ")}")
+    refuse_as_unknown(choices)
     return none
   }
 
@@ -191,6 +191,10 @@ fn choose(options: [Text]) -> Size? {
     :input_ended => fail Stop.input_ended
     :interrupted => fail Stop.interrupted
   }
+}
+
+pub fn refuse_as_unknown(choices: [Text]) {
+  refuse("Nothing matches that. The choices are: {choices.join("; ")}")
 }
 
 fn refuse_as_ambiguous(options: [Text]) -> Size? {

@@ -6,6 +6,7 @@ import ./courses { Course, Tee }
 import ./handicap { Index }
 import ./matches { Competitor, Format, Player, Source, Unevenness, Upset }
 import ./names
+import ./search
 
 const format_question = "Match (singles, fourball or quit)"
 
@@ -63,6 +64,14 @@ fn ask_format(take is_asked: Bool) -> Format? {
       typed = ask.line(format_question, choices, is_asked)
       is_asked = false
       if typed.is_blank() { continue }
+
+      // Quitting loses any matches that follow, so a stray letter from the word mustn't do it.
+      found = search.candidates(choices, typed).map(at => choices[at])
+      if found == ["quit"] and not "quit".starts_with(names.key(typed)) {
+        ask.refuse_as_unknown(choices)
+        continue
+      }
+
       if ask.resolve(typed, choices) is some(at) { return Format.from_name(choices[at]) }
     } catch ask.Stop(:input_ended) {
       return none
