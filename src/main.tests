@@ -977,3 +977,31 @@ test "Tab completes a player from an earlier match, with their latest index" wit
     expect screen(app).contains("Ann Lee   +1.8      +4       +4  gives back 4")
   })
 }
+
+// Types the keys and Enter at a question that's being asked for the second time, and returns the
+// answer that they leave on its line.
+fn second_answer(app: HostProcess, question: Str, keys: Str) -> Text {
+  expect becomes_true(1s, () => screen(app).count(question) == 2)
+  app.type_text("{keys}\r")
+  expect becomes_true(1s, () => lines_from_second(app, question).size > 1)
+  lines_from_second(app, question)[0].trim()
+}
+
+fn lines_from_second(app: HostProcess, question: Str) -> List<Text> {
+  shown = screen(app)
+  shown.split_text(question)[2..].join(question).trim_end().lines().map(line => copy line)
+}
+
+test "Tab doesn't replace an index with the player's earlier one" with scenarios {
+  (name, keys, expected) = each(
+    ("Ann", "4.0\t", "4.0"),
+    ("Ann", "1\t", "14.0"),
+    ("Ann", "\t", "14.0"),
+    ("Bob", "2.3\t", "2.3"),
+  )
+  with_tool(() => {
+    app = start_command("courses.csv", has_terminal: true)
+    press(app, "s\rAnn\r14.0\rBob\r+2.3\rheath\rwhite\rs\r{name}\r", "White tee")
+    expect second_answer(app, "Handicap index for {name}:", keys) == expected
+  })
+}
