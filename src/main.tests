@@ -706,6 +706,7 @@ fn start_at_course_question(variables: Str = "") -> HostProcess {
 }
 
 const down = "\u{1b}[B"
+const left = "\u{1b}[D"
 const escape = "\u{1b}"
 const control_c = "\u{3}"
 const control_d = "\u{4}"
@@ -1003,5 +1004,24 @@ test "Tab doesn't replace an index with the player's earlier one" with scenarios
     app = start_command("courses.csv", has_terminal: true)
     press(app, "s\rAnn\r14.0\rBob\r+2.3\rheath\rwhite\rs\r{name}\r", "White tee")
     expect second_answer(app, "Handicap index for {name}:", keys) == expected
+  })
+}
+
+test "Tab only ever adds to the end of an index, wherever the cursor is" (seed: u64)
+    with scenarios {
+  var rng = random.new(seed), typed = ""
+  earlier = tenths_text(draw(edit rng, -200, 540))
+
+  // Most of what's typed is taken from the earlier index, in order.
+  for char in "{earlier}5".chars {
+    if rng.below(2) == 0 { typed.push_char(char) }
+  }
+
+  steps_back = if rng.below(2) == 0 { 0 } else { rng.below(typed.size + 1) }
+  with_tool(() => {
+    app = start_command("courses.csv", has_terminal: true)
+    press(app, "s\rAnn\r{earlier}\rBob\r9\rheath\rwhite\rs\rAnn\r", "White tee")
+    expect second_answer(app, "Handicap index for Ann:", "{typed}{left.repeat(steps_back)}\t")
+      == if steps_back == 0 and earlier.starts_with(typed) { earlier } else { typed }
   })
 }
