@@ -25,6 +25,7 @@
    secretary.
 10. Whichever list is used, my playing handicap and my total of strokes are the same.
 11. Whatever our names, my numbers and dots are shown in their own columns.
+12. Tab only ever adds to the end of an index that I'm typing.
 
 ## Other rules
 - An index runs from +54.0 to 54.0, in tenths. A minus sign is refused, since it could mean either.

@@ -11,6 +11,7 @@ Build it with `stet release -o out/strokes`, and give it your file of courses:
 It asks for the kind of match, each player's name and index (`12.4`, or `+2.3` for a plus handicap),
 and then the course and tee. A few letters of a name are enough. If several names fit, a menu opens,
 and Enter by itself lists them all. Tab completes courses, tees, and players from earlier matches.
+It also completes a player's last index, if that starts with what you've typed.
 After the card it asks for the next match, until you type `quit` or Ctrl-D.
 
 The search takes your letters in order, but allows gaps between them. So at a course with no Red tee,

@@ -11,17 +11,16 @@ import extra/term_ui { Completions }
 import ./menu
 import ./names
 import ./search
+import ./tab
 
 // Why no more answers can be had.
 pub type Stop = input_ended | answer_refused | interrupted
 
-// Returns the line that's typed. Tab completes it to one of `suggestions`. `is_asked` is what
-// `ask_before_card` returned.
-pub fn line(question: Str, suggestions: [Text], is_asked: Bool = false) -> Text {
+// Returns the line that's typed. `offer` is for Tab, and `is_asked` is from `ask_before_card`.
+pub fn line(question: Str, offer: tab.Offer, is_asked: Bool = false) -> Text {
   if is_asked or not may_take_terminal() { return plain_line(question, is_asked) }
-  var input = prompt.Input.new("{question}: ", [])
   answer = terminal.prompt(screen => with screen_io.ScreenIo = screen {
-    input.read(complete: typed => complete(typed, suggestions))
+    edit_line(question, offer)
   }) catch terminal.NoTerminal(_) {
     return plain_line(question)
   }
@@ -33,16 +32,33 @@ pub fn line(question: Str, suggestions: [Text], is_asked: Bool = false) -> Text 
   }
 }
 
-fn complete(typed: Str, suggestions: [Text]) -> Completions {
-  var candidates = search.ranked(suggestions, typed).map(at => suggestions[at])
-
-  // Tab fills in what the candidates all start with. For "North" and "North West" that's a whole
-  // name, which Enter would pick with the other unseen. A space before it makes Tab list them.
-  if candidates.size > 1 and names.find_shared_start(candidates) is some(at) {
-    candidates[at] = " {candidates[at]}"
+fn edit_line(question: Str, offer: tab.Offer) -> prompt.LineResult {
+  var input = prompt.Input.new("{question}: ", [])
+  with AfterCursor = AfterCursorCell {} {
+    input.read(
+      complete: before => {
+        Completions { start: 0, candidates: tab.completions(offer, before, AfterCursor.text()) }
+      },
+      highlight: (_, after) => {
+        AfterCursor.record(after)
+        []
+      },
+    )
   }
+}
 
-  Completions { start: 0, candidates }
+// The editor only gives Tab the text before the cursor. It gives the rest to the function that
+// highlights the line, which keeps it here, since two closures can't share a variable.
+port AfterCursor {
+  record(text: Str)
+  text() -> Text
+}
+
+shared type AfterCursorCell { after: Text = "" }
+
+AfterCursorCell is AfterCursor {
+  fn record(edit self, text: Str) { @after = text }
+  fn text(self) -> Text { @after }
 }
 
 fn plain_line(question: Str, is_asked: Bool = false) -> Text {
@@ -109,7 +125,7 @@ pub fn pick(question: Str, choices: [Text]) -> Size {
   }
 
   loop {
-    if resolve(line(question, choices), choices) is some(at) { return at }
+    if resolve(line(question, :names(choices)), choices) is some(at) { return at }
   }
 }
 
@@ -138,7 +154,7 @@ pub fn pick_or_word(question: Str, choices: [Text], word: Str) -> Size? {
   }
 
   loop {
-    typed = line(question, choices)
+    typed = line(question, :names(choices))
     if names.are_same(typed, word) and not choices.any(name => names.are_same(name, word)) {
       return none
     }

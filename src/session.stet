@@ -61,7 +61,7 @@ fn ask_format(take is_asked: Bool) -> Format? {
   choices: List<Text> = Format.all.map(format => "{format.name}") + ["quit"]
   loop {
     {
-      typed = ask.line(format_question, choices, is_asked)
+      typed = ask.line(format_question, :names(choices), is_asked)
       is_asked = false
       if typed.is_blank() { continue }
 
@@ -86,7 +86,7 @@ fn is_among(players: [Player], name: Str) -> Bool {
 fn ask_name(entered: [Player], known: [Player]) -> Text {
   suggestions = known.map(player => player.name).filter(name => not is_among(entered, name))
   loop {
-    name = names.read(ask.line("Player {entered.size + 1}", suggestions)) else {
+    name = names.read(ask.line("Player {entered.size + 1}", :names(suggestions))) else {
       ask.refuse("A player needs a printable name.")
       continue
     }
@@ -101,7 +101,7 @@ fn ask_index(name: Str, known: [Player]) -> Index {
     .filter(player => names.are_same(player.name, name))
     .map(player => handicap.index_text(player.index))
   loop {
-    typed = ask.line("Handicap index for {name}", suggestions)
+    typed = ask.line("Handicap index for {name}", :indexes(suggestions))
     if handicap.read_index(typed.trim()) is some(index) { return index }
     ask.refuse("Write an index like 12.4, up to 54.0, or like +2.3 for a plus handicap.")
   }
