@@ -1025,3 +1025,12 @@ test "Tab only ever adds to the end of an index, wherever the cursor is" (seed: 
       == if steps_back == 0 and earlier.starts_with(typed) { earlier } else { typed }
   })
 }
+
+test "Tab leaves each alone beside a tee named Beach, but still completes that" with scenarios {
+  with_courses(beach_courses.replace("Red", "White").bytes, () => {
+    app = start_at_course_question()
+    press(app, "dunes\rbea\t", "Tee at Dunes (or each): Beach")
+    press(app, "\rs\rAnn\r1\rBob\r9\rdunes\r", "Beach tee")
+    press(app, "each\t\r", "Tee for Ann:")
+  })
+}
