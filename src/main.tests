@@ -1034,3 +1034,16 @@ test "Tab leaves each alone beside a tee named Beach, but still completes that" 
     press(app, "each\t\r", "Tee for Ann:")
   })
 }
+
+test "wherever each is offered, Tab doesn't change what the whole word means" with scenarios {
+  tee = each("Beach", "Each Way")
+  typed = each("each", " EACH ", "each{left}{left}", "Each{left.repeat(4)}")
+  with_courses(beach_courses.replace("Beach", tee).bytes, () => {
+    app = start_at_course_question()
+    press(app, "cove\r{typed}\t\r", "Tee for Ann:")
+
+    // It isn't offered for a player's own tee, so there it's part of a name.
+    press(app, "each\t", "Tee for Ann: {tee}")
+    press(app, "\rred\r{typed}\t\r", "stroke indexes from each tee")
+  })
+}
