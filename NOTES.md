@@ -46,8 +46,8 @@
 - If there's only one course or tee to pick from, Enter by itself picks it.
 - If several names fit, Tab lists them or fills in the start that they share, but never a whole name.
 - `each` is only understood whole, and only at the two questions that offer it. Tab and the menu list
-  just the tees. There it doesn't search, so it doesn't pick a tee such as Beach. At a course with
-  one tee, it's searched for like any other answer.
+  just the tees. There it doesn't search, so neither Enter nor Tab takes it for a tee such as Beach. In
+  an open menu, or at a course with one tee, it's searched for like any other answer.
 - `Stroke indexes from` offers each tee in play once, in the order first picked, and searches no
   others. So with Red and Winter Yellow in play, `yellow` picks Winter Yellow.
 - If `each` would break rule 5, the refusal names the first hole where it would, and two players. On a

@@ -154,7 +154,7 @@ pub fn pick_or_word(question: Str, choices: [Text], word: Str) -> Size? {
   }
 
   loop {
-    typed = line(question, :names(choices))
+    typed = line(question, :names_or_word(choices, word))
     if names.are_same(typed, word) and not choices.any(name => names.are_same(name, word)) {
       return none
     }

@@ -1039,8 +1039,8 @@ test "wherever each is offered, Tab doesn't change what the whole word means" wi
   tee = each("Beach", "Each Way")
   typed = each("each", " EACH ", "each{left}{left}", "Each{left.repeat(4)}")
   with_courses(beach_courses.replace("Beach", tee).bytes, () => {
-    app = start_at_course_question()
-    press(app, "cove\r{typed}\t\r", "Tee for Ann:")
+    app = start_command("courses.csv", has_terminal: true)
+    press(app, "s\rAnn\r1\rBob\r9\rcove\r{typed}\t\r", "Tee for Ann:")
 
     // It isn't offered for a player's own tee, so there it's part of a name.
     press(app, "each\t", "Tee for Ann: {tee}")

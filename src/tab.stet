@@ -2,8 +2,9 @@
 import ./names
 import ./search
 
-// Names are searched for. An index is never replaced, since one like it is still another number.
-pub type Offer = names([Text]) | indexes([Text])
+// Names are searched for, unless the line is a word that's an answer of its own. An index is never
+// replaced, since one like it is still another number.
+pub type Offer = names([Text]) | names_or_word([Text], Str) | indexes([Text])
 
 // Returns what may replace `before`, the text up to the cursor. `after` is the rest of the line.
 pub fn completions(offer: Offer, before: Str, after: Str) -> List<Text> {
@@ -14,6 +15,8 @@ pub fn completions(offer: Offer, before: Str, after: Str) -> List<Text> {
 
   match offer {
     :names(choices) => fitting_names(choices, before)
+    :names_or_word(_, word) if names.are_same(before + after, word) => []
+    :names_or_word(choices, _) => fitting_names(choices, before)
     :indexes(earlier) => earlier.filter(index => after.is_empty() and index.starts_with(before))
   }
 }
