@@ -54,3 +54,6 @@ check 'many columns' 0 1
 
 printf '%s\n' singles "$(repeat 50000 'A& ' | tr -d '\n')" 1 Bob 2 course tee > answers
 check 'a long name' 0 1
+
+printf '%s\n' singles "$(repeat 50000 'שרה& ' | tr -d '\n')" 1 Bob 2 course tee > answers
+check 'a long right-to-left name' 0 1
