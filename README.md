@@ -132,9 +132,9 @@ Proved, for any players and tees within the ranges in NOTES.md:
 - The match is played off the lowest player if nobody is plus, off scratch if only some are, and off
   the one nearest scratch if everyone is. Nobody receives or gives back more than their own playing
   handicap.
-- On a player's row, no hole has more than one stroke more than another. On every card, the strokes between
-  any two players, counting those given back, are as evenly spread. With `each`, that's checked every
-  time, and no card is made if it fails.
+- On a player's row, no hole has more than one stroke more than another. On every card, the strokes
+  between any two players, counting those given back, are as evenly spread. With `each`, that's checked
+  every time, and no card is made if it fails.
 - Strokes are received in the order of the match's stroke indexes, or with `each`, of the player's own
   tee's. Only a plus playing handicap gives any back, in reverse order.
 - Whichever list is used, a player's playing handicap and total of strokes are the same.
@@ -157,6 +157,8 @@ Proved, for any names and any answer:
 - The stroke indexes come from the tees in play. If those have one list, nothing is asked. If not, it's
   the list of the tee that was picked from among them, or each player's own if the answer was `each`.
 - `each` is refused for the stroke indexes only if the strokes between two players would be uneven.
+- An earlier index is offered to Tab only if it adds to the end of what's typed. That the index question
+  uses this rule, and what the line editor then does, are only tested.
 
 No proof covers reading the course file or a typed index, wording the questions, or printing the card.
 Nor is it proved that the search finds the right names, that the same name is always recognized, or
