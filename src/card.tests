@@ -3,10 +3,9 @@ import unicode
 import ./handicap { Index }
 import ./matches { Player }
 import ./printed
+import ./samples { red_list, white_list }
 import ./strokes { StrokeIndexes }
 import ./viewer
-
-const odd_out: List<Int> = [7, 3, 15, 1, 11, 17, 5, 13, 9, 8, 16, 2, 12, 6, 18, 4, 14, 10]
 
 fn white(difficulty: Difficulty, by_hole: [Int]) -> Tee {
   Tee { name: "White", difficulty, stroke_indexes: StrokeIndexes(by_hole) }
@@ -17,7 +16,7 @@ fn all_on(tee: Tee, players: [Player]) -> List<Competitor> {
 }
 
 test "a singles card with a plus handicap" {
-  tee = white(Difficulty { rating: 72.4, slope: 131, par: 72 }, odd_out)
+  tee = white(Difficulty { rating: 72.4, slope: 131, par: 72 }, white_list)
   players = [Player { name: "Ann", index: -2.3 }, Player { name: "Seán", index: 17.0 }]
   expect render(:singles, "Heath", all_on(tee, players), :one_tee(tee)) == """
     Singles at Heath, White tee
@@ -70,7 +69,7 @@ test "the marks on any card are the strokes that were allocated" (
   difficulty: Difficulty,
   seed: u64,
 ) {
-  var by_hole = odd_out, rng = random.new(seed)
+  var by_hole = white_list, rng = random.new(seed)
   rng.shuffle(edit by_hole)
   tee = white(difficulty, by_hole)
   players = List.filled_by(format.player_count, at => Player { name: "P{at}", index: indexes[at] })
@@ -137,7 +136,7 @@ test "every name and number on any card reads back" (
   difficulty: Difficulty,
   seed: u64,
 ) {
-  var by_hole = odd_out, names = awkward_names, rng = random.new(seed)
+  var by_hole = white_list, names = awkward_names, rng = random.new(seed)
   rng.shuffle(edit by_hole)
   rng.shuffle(edit names)
   players =
@@ -150,11 +149,11 @@ test "the cards with the most strokes read back" {
   (rating, par): (handicap.Rating, handicap.Par) = each((40.0, 108), (72.0, 72), (110.0, 54))
   indexes: [Index; 4] = [-54.0, 54.0, 0.0, -0.1]
   players = List.filled_by(format.player_count, at => Player { name: "P{at}", index: indexes[at] })
-  expect_to_read_back(format, white(Difficulty { rating, slope: 155, par }, odd_out), players)
+  expect_to_read_back(format, white(Difficulty { rating, slope: 155, par }, white_list), players)
 }
 
 test "a card for mixed tees has a line for each tee, in the order first picked" {
-  back = white(Difficulty { rating: 72.4, slope: 131, par: 72 }, odd_out)
+  back = white(Difficulty { rating: 72.4, slope: 131, par: 72 }, white_list)
   red = Tee { ..back, name: "Red", difficulty: Difficulty { rating: 73.0, slope: 128, par: 73 } }
   competitors = [
     Competitor { player: Player { name: "Ann", index: -3.0 }, tee: red },
@@ -182,7 +181,7 @@ test "every player and hole on a card for mixed tees reads back" (
   drawn: [(Index, Difficulty); 4],
   seed: u64,
 ) {
-  var by_hole = odd_out, names = awkward_names, rng = random.new(seed)
+  var by_hole = white_list, names = awkward_names, rng = random.new(seed)
   rng.shuffle(edit names)
   var competitors = List<Competitor>()
   for at, (index, difficulty) in drawn[..format.player_count] {
@@ -218,11 +217,11 @@ fn expect_mixed_to_read_back(
 }
 
 test "a card by each tee's stroke indexes has a row for each tee" {
-  back = white(Difficulty { rating: 72.4, slope: 131, par: 72 }, odd_out)
+  back = white(Difficulty { rating: 72.4, slope: 131, par: 72 }, white_list)
   red = Tee {
     name: "Red",
     difficulty: Difficulty { rating: 73.0, slope: 128, par: 73 },
-    stroke_indexes: StrokeIndexes([5, 9, 17, 1, 7, 15, 3, 13, 11, 6, 18, 4, 10, 2, 16, 8, 14, 12]),
+    stroke_indexes: StrokeIndexes(red_list),
   }
 
   competitors = [
@@ -295,7 +294,7 @@ fn draw_name(edit rng: random.Rng) -> Text {
 fn render_named(format: Format, names: [Text], indexes: [Index], is_by_each: Bool?) -> Text {
   competitors = List.filled_by(format.player_count, at => {
     tee_at = if is_by_each is none { 0 } else { at }
-    tee = white(Difficulty { rating: 72.4, slope: 131, par: 70 + tee_at }, odd_out)
+    tee = white(Difficulty { rating: 72.4, slope: 131, par: 70 + tee_at }, white_list)
     Competitor {
       player: Player { name: names[1 + at], index: indexes[at] },
       tee: Tee { ..tee, name: names[5 + tee_at] },

@@ -4,13 +4,12 @@ import extra/tui
 import server/scenarios { CommandResult, HostProcess, becomes_true, run_command, start_command }
 import ./by_hand { Golfer, tenths_text }
 import ./printed
+import ./samples {
+  course_file, falling_list, list_text, red_list, rising_list, sample_courses, tee_row, white_list,
+}
 import ./viewer
 
-const sample_courses: [u8] = embed "../courses.csv"
-const bad_courses = """
-  course,tee,rating,slope,par,stroke indexes
-  Heath,White,72.4,131,72,1 2 3 4 5 6 7 8 9 10 11 12 13 14 15 16 17 17
-  """
+const bad_courses = course_file([tee_row("Heath", "White", list: rising_list[..17] + [17])])
 
 fn with_courses(courses: [u8], scene: fn()) {
   files: [(Str, [u8])] = [("courses.csv", courses), ("bad.csv", bad_courses.bytes)]
@@ -318,16 +317,15 @@ test "each is refused if the strokes between two players would be uneven" with s
 }
 
 // A search for "each" would find any of these tees but Red.
-const beach_courses = """
-  course,tee,rating,slope,par,stroke indexes
-  Dunes,Beach,72.4,131,72,1 2 3 4 5 6 7 8 9 10 11 12 13 14 15 16 17 18
-  Dunes,Red,72.4,131,72,1 2 3 4 5 6 7 8 9 10 11 12 13 14 15 16 17 18
-  Park,Red,72.4,131,72,1 2 3 4 5 6 7 8 9 10 11 12 13 14 15 16 17 18
-  Park,Each,72.4,131,72,1 2 3 4 5 6 7 8 9 10 11 12 13 14 15 16 17 18
-  Orchard,Peach,72.4,131,72,1 2 3 4 5 6 7 8 9 10 11 12 13 14 15 16 17 18
-  Cove,Beach,72.4,131,72,1 2 3 4 5 6 7 8 9 10 11 12 13 14 15 16 17 18
-  Cove,Red,72.4,131,72,18 17 16 15 14 13 12 11 10 9 8 7 6 5 4 3 2 1
-  """
+const beach_courses = course_file([
+  tee_row("Dunes", "Beach"),
+  tee_row("Dunes", "Red"),
+  tee_row("Park", "Red"),
+  tee_row("Park", "Each"),
+  tee_row("Orchard", "Peach"),
+  tee_row("Cove", "Beach"),
+  tee_row("Cove", "Red", list: falling_list),
+])
 
 test "each is only the whole word, where it's offered and isn't a tee's name" with scenarios {
   (answers, title) = each(
@@ -365,7 +363,7 @@ fn draw(edit rng: random.Rng, low: Int, high: Int) -> Int { low + rng.below(high
 fn draw_tees(edit rng: random.Rng) -> List<by_hand.Tee> {
   var tees = List<by_hand.Tee>()
   for course in ["North", "North West", "Château, Old"] {
-    var stroke_indexes = List.filled_by(18, at => at + 1)
+    var stroke_indexes = rising_list
     for name in ["White", "Winter White", "Red", "Blue"] {
       if rng.below(3) > 0 { rng.shuffle(edit stroke_indexes) }
       par = draw(edit rng, 54, 108)
@@ -385,7 +383,7 @@ fn draw_file(edit rng: random.Rng, tees: [by_hand.Tee]) -> Text {
   var rows: List<List<Text>> = [["course", "tee", "rating", "slope", "par", "stroke indexes"]]
   for tee in tees {
     rating = tenths_text(tee.rating_tenths)
-    indexes = tee.stroke_indexes.map(index => "{index}").join(" ")
+    indexes = list_text(tee.stroke_indexes)
     rows.push(["\"{tee.course}\"", tee.name, rating, "{tee.slope}", "{tee.par}", indexes])
   }
 
@@ -461,10 +459,6 @@ fn heatherdown(name: Str, rating_tenths: Int, slope: Int, par: Int, list: [Int])
   by_hand.Tee { course: "Heatherdown Links", name, rating_tenths, slope, par, stroke_indexes: list }
 }
 
-// These are Heatherdown's, as in courses.csv.
-const white_list: [Int] = [7, 3, 15, 1, 11, 17, 5, 13, 9, 8, 16, 2, 12, 6, 18, 4, 14, 10]
-const red_list: [Int] = [5, 9, 17, 1, 7, 15, 3, 13, 11, 6, 18, 4, 10, 2, 16, 8, 14, 12]
-
 // Lists every refusal that names two players and two holes which show that the card is uneven.
 fn true_uneven_reasons(card: printed.Card) -> List<Text> {
   var reasons = List<Text>()
@@ -520,11 +514,8 @@ test "each is refused exactly when the card worked out by hand would be unfair o
 
 test "a stray space in a course's name doesn't hide one of its tees" with scenarios {
   pasted = each("Old  Course", "Old\u{a0}Course", "Old Course\u{200b}")
-  file = """
-    course,tee,rating,slope,par,stroke indexes
-    Old Course,Winter White,67.8,118,70,1 2 3 4 5 6 7 8 9 10 11 12 13 14 15 16 17 18
-    {pasted},White,72.4,131,72,1 2 3 4 5 6 7 8 9 10 11 12 13 14 15 16 17 18
-    """
+  file =
+    course_file([tee_row("Old Course", "Winter White", "67.8,118,70"), tee_row(pasted, "White")])
   with_courses(file.bytes, () => {
     expect answer("s|Ann|1|Bob|9|Old Course|White|").stdout.lines()[1]
       == "Singles at Old Course, White tee"
@@ -539,11 +530,7 @@ test "a match can't have two players whose names look the same" with scenarios {
 }
 
 test "a whole name is picked whichever apostrophe it's typed with" with scenarios {
-  file = """
-    course,tee,rating,slope,par,stroke indexes
-    St Anne’s,White,72.4,131,72,1 2 3 4 5 6 7 8 9 10 11 12 13 14 15 16 17 18
-    St Anne's Old,White,72.4,131,72,1 2 3 4 5 6 7 8 9 10 11 12 13 14 15 16 17 18
-    """
+  file = course_file([tee_row("St Anne’s", "White"), tee_row("St Anne's Old", "White")])
   with_courses(file.bytes, () => {
     card = read_card("s|O‘Neil|1|Bob|9|St Anne's|white|")
     expect (card.heading[0], card.players[0].name) == ("Singles at St Anne’s, White tee", "O‘Neil")
@@ -723,12 +710,11 @@ test "at a terminal, Tab completes a name and a menu settles between several" wi
 }
 
 // The name of one course is the start of the others.
-const nested_courses = """
-  course,tee,rating,slope,par,stroke indexes
-  North East,White,72.4,131,72,1 2 3 4 5 6 7 8 9 10 11 12 13 14 15 16 17 18
-  North,White,72.4,131,72,1 2 3 4 5 6 7 8 9 10 11 12 13 14 15 16 17 18
-  North West,White,72.4,131,72,1 2 3 4 5 6 7 8 9 10 11 12 13 14 15 16 17 18
-  """
+const nested_courses = course_file([
+  tee_row("North East", "White"),
+  tee_row("North", "White"),
+  tee_row("North West", "White"),
+])
 
 test "Tab doesn't fill in a whole name while others fit too" with scenarios {
   typed = each("", "n", "Nort")

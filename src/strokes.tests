@@ -1,7 +1,7 @@
-const odd_out: List<Int> = [7, 3, 15, 1, 11, 17, 5, 13, 9, 8, 16, 2, 12, 6, 18, 4, 14, 10]
+import ./samples { white_list }
 
 test "strokes are received from index 1 up" {
-  card = StrokeIndexes(odd_out)
+  card = StrokeIndexes(white_list)
   expect card.allocate(0) == [0, 0, 0, 0, 0, 0, 0, 0, 0, 0, 0, 0, 0, 0, 0, 0, 0, 0]
   expect card.allocate(3) == [0, 1, 0, 1, 0, 0, 0, 0, 0, 0, 0, 1, 0, 0, 0, 0, 0, 0]
   expect card.allocate(18) == [1, 1, 1, 1, 1, 1, 1, 1, 1, 1, 1, 1, 1, 1, 1, 1, 1, 1]
@@ -9,7 +9,7 @@ test "strokes are received from index 1 up" {
 }
 
 test "strokes are given back from index 18 down" {
-  expect StrokeIndexes(odd_out).allocate(-2)
+  expect StrokeIndexes(white_list).allocate(-2)
     == [0, 0, 0, 0, 0, -1, 0, 0, 0, 0, 0, 0, 0, 0, -1, 0, 0, 0]
 }
 
@@ -18,22 +18,22 @@ test "it's the same as dealing the strokes out one at a time" {
   var dealt = List.filled(18, 0)
   for turn in 0..total.abs() {
     index = if total > 0 { 1 + turn % 18 } else { 18 - turn % 18 }
-    hole = odd_out.find(index) else panic("every index is on the card")
+    hole = white_list.find(index) else panic("every index is on the card")
     dealt[hole] += total.sign()
   }
 
-  expect StrokeIndexes(odd_out).allocate(total) == dealt
+  expect StrokeIndexes(white_list).allocate(total) == dealt
 }
 
 test "a repeated or stray index is refused, with the one that's left out" {
   hole = each(0..18)
-  var indexes = odd_out
-  indexes[hole] = each(odd_out[(hole + 1) % 18], 0, 19, -1)
-  expect StrokeIndexes(indexes) fails :missing(left_out) and left_out == [odd_out[hole]]
+  var indexes = white_list
+  indexes[hole] = each(white_list[(hole + 1) % 18], 0, 19, -1)
+  expect StrokeIndexes(indexes) fails :missing(left_out) and left_out == [white_list[hole]]
 }
 
 test "too few or too many indexes are refused" {
   expect StrokeIndexes([]) fails :wrong_count(0)
   expect StrokeIndexes([1, 2, 3, 4, 5, 6, 7, 8, 9]) fails :wrong_count(9)
-  expect StrokeIndexes(odd_out + [1]) fails :wrong_count(19)
+  expect StrokeIndexes(white_list + [1]) fails :wrong_count(19)
 }
