@@ -4,6 +4,9 @@ import extra/tui
 import server/scenarios { CommandResult, HostProcess, becomes_true, run_command, start_command }
 import ./by_hand { Golfer, tenths_text }
 import ./printed
+import ./runs/pipe_helpers {
+  answer, expect_to_end_early, holes_with, piped, playing_handicaps, read_card, refusal, workings,
+}
 import ./samples {
   course_file, falling_list, list_text, red_list, rising_list, sample_courses, tee_row, white_list,
 }
@@ -17,11 +20,6 @@ fn with_courses(courses: [u8], scene: fn()) {
 }
 
 fn with_tool(scene: fn()) { with_courses(sample_courses, scene) }
-
-// Pipes in the answers, which are written here with a | after each in place of a line break.
-fn answer(answers: Str) -> CommandResult {
-  run_command("courses.csv", input: answers.replace("|", "\n"))
-}
 
 const singles = "singles|Ann|+2.3|Bob|12.4|heath|wh|"
 const fourball = "f|Ann|+2.3|Bob|12.4|Cat|28|Dee|5.0|king old|blue|"
@@ -98,26 +96,6 @@ test "only the start of quit ends a run with nothing to report" (seed: u64) with
 
 // Ann is on Red and Bob on White, whose stroke indexes differ. One more answer is needed.
 const red_and_white = "singles|Ann|14.0|Bob|10.0|heath|each|red|white|"
-
-fn read_card(answers: Str) -> printed.Card {
-  run = answer(answers)
-  expect run.exit_code == 0
-  printed.read_card(run.stdout)
-}
-
-// Lists the holes on which a player has this many strokes, or gives one back if it's -1.
-fn holes_with(card: printed.Card, player: Int, strokes: Int) -> List<Int> {
-  by_hole = card.front.rows[player].strokes + card.back.rows[player].strokes
-  List.filled_by(18, at => at + 1).filter(hole => by_hole[hole - 1] == strokes)
-}
-
-// Returns each player's course handicap, strokes for par, playing handicap and strokes in all.
-fn workings(card: printed.Card) -> List<(Int, Int, Int, Int)> {
-  card.players.map(player => {
-    tee = player.own_tee else panic("the card isn't for mixed tees")
-    (player.course, tee.for_par, player.playing, player.total)
-  })
-}
 
 test "a mixed match, from the questions to the card" with scenarios {
   with_tool(() => {
@@ -208,11 +186,7 @@ test "if each player picks the same tee, the card is that tee's own" with scenar
 
 test "a pipe that ends at any question about mixed tees fails, with no card" with scenarios {
   answers = red_and_white.trim_suffix(each("", "white|", "red|white|"))
-  with_tool(() => {
-    run = answer(answers)
-    expect (run.exit_code, run.stdout) == (1, "")
-    expect run.stderr.ends_with("\nstrokes: the input ended in the middle of a match\n")
-  })
+  with_tool(() => { expect_to_end_early(answer(answers)) })
 }
 
 test "by each tee's stroke indexes, from the question to the card" with scenarios {
@@ -231,8 +205,6 @@ test "by each tee's stroke indexes, from the question to the card" with scenario
     ]
   })
 }
-
-fn playing_handicaps(card: printed.Card) -> List<Int> { card.players.map(player => player.playing) }
 
 test "with each, the second player receives by his own tee" with scenarios {
   with_tool(() => {
@@ -284,11 +256,7 @@ const upset_reason =
 
 test "each is refused if a lower playing handicap would get more strokes on a hole" with scenarios {
   with_tool(() => {
-    run = answer("{upset_fourball}each|red|")
-    expect (run.exit_code, run.stdout) == (1, "")
-    expect run.stderr.ends_with(
-      "\n{upset_reason}\nstrokes: stopped at an answer that can't be used\n"
-    )
+    expect refusal(answer("{upset_fourball}each|red|")) == upset_reason
     expect playing_handicaps(read_card("{upset_fourball}red|")) == [12, 8, 11, 19]
   })
 }
@@ -309,11 +277,7 @@ test "each is refused if the strokes between two players would be uneven" with s
     ("f|Ann|5.1|Bob|22.4|Cy|25.2|Di|12.4|{tees}", uneven_reason("Di", "Cy", 2, 14)),
     (upset_fourball.replace("Cy|10.0", "Cy|11.0"), uneven_reason("Cy", "Ann", 2, 7)),
   )
-  with_tool(() => {
-    run = answer("{answers}each|red|")
-    expect (run.exit_code, run.stdout) == (1, "")
-    expect run.stderr.ends_with("\n{reason}\nstrokes: stopped at an answer that can't be used\n")
-  })
+  with_tool(() => { expect refusal(answer("{answers}each|red|")) == reason })
 }
 
 // A search for "each" would find any of these tees but Red.
@@ -501,11 +465,9 @@ test "each is refused exactly when the card worked out by hand would be unfair o
   with_tool(() => {
     run = answer("{format}|{players}|heath|each|{own.map(tee => tee.name).join("|")}|each|")
     if not by_hand.is_fair(expected) {
-      expect (run.exit_code, run.stdout) == (1, "")
-      expect run.stderr.contains("off a lower handicap")
+      expect refusal(run).contains("off a lower handicap")
     } else if not by_hand.is_even(expected) {
-      expect (run.exit_code, run.stdout) == (1, "")
-      expect true_uneven_reasons(expected).any(reason => run.stderr.contains("\n{reason}\n"))
+      expect true_uneven_reasons(expected).has(refusal(run))
     } else {
       expect (run.exit_code, printed.read_card(run.stdout)) == (0, expected)
     }
@@ -524,8 +486,8 @@ test "a stray space in a course's name doesn't hide one of its tees" with scenar
 
 test "a match can't have two players whose names look the same" with scenarios {
   with_tool(() => {
-    run = answer("s|Ann Lee|1|Ann\u{a0}Lee|9|heath|white|")
-    expect (run.exit_code, run.stdout) == (1, "")
+    expect refusal(answer("s|Ann Lee|1|Ann\u{a0}Lee|9|heath|white|"))
+      .starts_with("Ann\u{a0}Lee is already in this match.")
   })
 }
 
@@ -539,9 +501,8 @@ test "a whole name is picked whichever apostrophe it's typed with" with scenario
 
 test "a match can't have two players whose names differ only by an apostrophe" with scenarios {
   with_tool(() => {
-    run = answer("s|O'Neil|1|O’Neil|9|heath|white|")
-    expect (run.exit_code, run.stdout) == (1, "")
-    expect run.stderr.contains("\nO’Neil is already in this match.")
+    expect refusal(answer("s|O'Neil|1|O’Neil|9|heath|white|"))
+      .starts_with("O’Neil is already in this match.")
   })
 }
 
@@ -579,9 +540,7 @@ test "a tee with a right-to-left name leaves its numbers in their columns" with 
 test "a name of only an accent or a Braille blank is refused, but a sign will do" with scenarios {
   name = each("\u{301}", "\u{2800}")
   with_tool(() => {
-    run = answer("s|{name}|1|Bob|9|heath|white|")
-    expect (run.exit_code, run.stdout) == (1, "")
-    expect run.stderr.contains("\nA player needs a printable name.\n")
+    expect refusal(answer("s|{name}|1|Bob|9|heath|white|")) == "A player needs a printable name."
     expect read_card("s|?|1|Bob|9|heath|white|").players[0].name == "?"
   })
 }
@@ -604,11 +563,7 @@ table Mistake | answers: Str                            | reason: Str {
 test "a pipe stops at its first mistake, with no card" with scenarios {
   mistake = each(Mistake.all)
   with_tool(() => {
-    run = answer("{mistake.answers}{singles}")
-    expect (run.exit_code, run.stdout) == (1, "")
-    expect run.stderr.ends_with(
-      "\n{mistake.reason}\nstrokes: stopped at an answer that can't be used\n"
-    )
+    expect refusal(answer("{mistake.answers}{singles}")) == mistake.reason
   })
 }
 
@@ -623,17 +578,12 @@ test "the cards before a mistake in a pipe are still printed" with scenarios {
 test "a pipe that ends at any question within a match fails, with no card" with scenarios {
   answers = fourball.split_text("|")
   count = each(1..answers.size - 1)
-  with_tool(() => {
-    run = answer("{answers[..count].join("|")}|")
-    expect (run.exit_code, run.stdout) == (1, "")
-  })
+  with_tool(() => { expect_to_end_early(answer("{answers[..count].join("|")}|")) })
 }
 
 test "input that ends early or isn't text" with scenarios {
   with_tool(() => {
-    run = answer("singles|Ann|")
-    expect (run.exit_code, run.stdout) == (1, "")
-    expect run.stderr.ends_with("\nstrokes: the input ended in the middle of a match\n")
+    expect_to_end_early(answer("singles|Ann|"))
     expect run_command("courses.csv", input: [0xff, '\n']).stderr.contains("isn't UTF-8")
   })
 }
@@ -654,7 +604,7 @@ test "a bad command line, or a course file that isn't UTF-8" with scenarios {
   arguments = each("", "courses.csv courses.csv", "--tee courses.csv", "latin1.csv")
   with_tool(() => {
     scenarios.write_file("latin1.csv", sample_courses.replace("Old", [0xd6, 'l', 'd']))
-    run = run_command(arguments, input: singles.replace("|", "\n"))
+    run = run_command(arguments, input: piped(singles))
     expect (run.exit_code, run.stdout) == (2, "")
   })
 }
@@ -663,7 +613,7 @@ test "a card that can't be written is reported" with scenarios {
   with_tool(() => {
     process = start_command("courses.csv")
     process.close_output()
-    process.type_text(singles.replace("|", "\n"))
+    process.type_text(piped(singles))
     expect process.wait_for_exit(1m) == 3
   })
 }
