@@ -1,11 +1,14 @@
 // These tests run the real main on a simulated machine.
 import random
-import extra/tui
 import server/scenarios { CommandResult, HostProcess, becomes_true, run_command, start_command }
 import ./by_hand { Golfer, tenths_text }
 import ./printed
 import ./runs/pipe_helpers {
   answer, expect_to_end_early, holes_with, piped, playing_handicaps, read_card, refusal, workings,
+}
+import ./runs/terminal_helpers {
+  card_on_screen, control_c, control_d, down, escape, expect_asked, left, menu_rows, open_menu,
+  press, screen, start_at_course_question, start_at_terminal, type_keys,
 }
 import ./samples {
   course_file, falling_list, list_text, red_list, rising_list, sample_courses, tee_row, white_list,
@@ -618,43 +621,13 @@ test "a card that can't be written is reported" with scenarios {
   })
 }
 
-fn screen(app: HostProcess) -> Text {
-  var pane = tui.Pane.new(80, 60, 0)
-  _ = pane.push(app.terminal_output().bytes)
-  pane.frame(0).text()
-}
-
-fn card_on_screen(app: HostProcess) -> printed.Card {
-  shown = screen(app)
-  (_, some(rest)) = shown.cut_text("\nSingles at") else panic("there's no card on the screen")
-  printed.read_card("Singles at{rest.cut_text("\nMatch (").0}")
-}
-
-// Types the keys, and waits for the screen to show the text.
-fn press(app: HostProcess, keys: Str, expected: Str) {
-  app.type_text(keys)
-  expect becomes_true(1s, () => screen(app).contains(expected))
-}
-
-fn start_at_course_question(variables: Str = "") -> HostProcess {
-  app = start_command("{variables} courses.csv", has_terminal: true)
-  press(app, "s\rAnn\r+2.3\rBob\r12.4\r", "Course:")
-  app
-}
-
-const down = "\u{1b}[B"
-const left = "\u{1b}[D"
-const escape = "\u{1b}"
-const control_c = "\u{3}"
-const control_d = "\u{4}"
-
 test "at a terminal, Tab completes a name and a menu settles between several" with scenarios {
   with_tool(() => {
     app = start_at_course_question()
     press(app, "hdl\t", "Course: Heatherdown Links")
-    press(app, "\ryel\r", "Winter Yellow")
-    press(app, "{down}\r", "Singles at Heatherdown Links, Winter Yellow tee")
-    app.type_text(control_d)
+    press(app, "|yel|", "Winter Yellow")
+    press(app, "{down}|", "Singles at Heatherdown Links, Winter Yellow tee")
+    type_keys(app, control_d)
     expect app.wait_for_exit(1s) == 0
   })
 }
@@ -679,15 +652,15 @@ test "a name that starts others can still be taken from Tab's list" with scenari
   with_courses(nested_courses.bytes, () => {
     app = start_at_course_question()
     press(app, "nor\t", "North West")
-    press(app, "\t\r\r", "Tee at North:")
+    press(app, "\t||", "Tee at North:")
   })
 }
 
 test "a menu of only some of the choices returns the one that was chosen" with scenarios {
   with_tool(() => {
     app = start_at_course_question()
-    press(app, "kings\r", "Kingsmoor New")
-    press(app, "{down}\r", "Tee at Kingsmoor New (or each):")
+    press(app, "kings|", "Kingsmoor New")
+    press(app, "{down}|", "Tee at Kingsmoor New (or each):")
   })
 }
 
@@ -695,92 +668,92 @@ test "an Enter that's pressed twice doesn't choose from a menu that hasn't been 
     with scenarios {
   with_tool(() => {
     app = start_at_course_question()
-    open_menu(app, "kings\r")
+    open_menu(app, "kings|")
     expect not becomes_true(1s, () => screen(app).contains("Tee at"))
-    press(app, "{down}\r", "Tee at Kingsmoor New (or each):")
+    press(app, "{down}|", "Tee at Kingsmoor New (or each):")
   })
 }
 
 test "Enter alone lists every choice, and Esc goes back to typing" with scenarios {
   with_tool(() => {
     app = start_at_course_question()
-    press(app, "\r", "Heatherdown Links")
-    app.type_text(escape)
-    expect becomes_true(1s, () => screen(app).count("Course:") == 2)
-    press(app, "old k\r", "Tee at Kingsmoor Old (or each):")
+    press(app, "|", "Heatherdown Links")
+    type_keys(app, escape)
+    expect_asked(app, "Course:", times: 2)
+    press(app, "old k|", "Tee at Kingsmoor Old (or each):")
   })
 }
 
 test "at a terminal, a mistake is asked about again" with scenarios {
   with_tool(() => {
-    app = start_command("courses.csv", has_terminal: true)
-    press(app, "s\rAnn\r124\r", "Write an index like 12.4")
-    press(app, "12.4\rBob\r0\rzzz\r", "Nothing matches that.")
-    press(app, "heath\rwhite\r", "Ann      12.4      15       15  receives 15")
+    app = start_at_terminal()
+    press(app, "s|Ann|124|", "Write an index like 12.4")
+    press(app, "12.4|Bob|0|zzz|", "Nothing matches that.")
+    press(app, "heath|white|", "Ann      12.4      15       15  receives 15")
   })
 }
 
 test "at a terminal, a part of quit is asked about again, but quit can be chosen in a menu"
     with scenarios {
   with_tool(() => {
-    app = start_command("courses.csv", has_terminal: true)
-    press(app, "it\r", "Nothing matches that.")
+    app = start_at_terminal()
+    press(app, "it|", "Nothing matches that.")
     open_menu(app, "u")
     press(app, "t", "Which one? t")
-    app.type_text("\r")
+    type_keys(app, "|")
     expect app.wait_for_exit(1s) == 0
   })
 }
 
 test "at a terminal, a blank or repeated name is asked for again" with scenarios {
   with_tool(() => {
-    app = start_command("courses.csv", has_terminal: true)
-    press(app, "s\r \r", "A player needs a printable name.")
-    press(app, "Ann\r12.4\rANN\r", "ANN is already in this match.")
-    press(app, "Bob\r0\rheath\rwhite\r", "Bob       0.0       0        0  none")
+    app = start_at_terminal()
+    press(app, "s| |", "A player needs a printable name.")
+    press(app, "Ann|12.4|ANN|", "ANN is already in this match.")
+    press(app, "Bob|0|heath|white|", "Bob       0.0       0        0  none")
     expect screen(app).contains("Ann      12.4      15       15  receives 15")
   })
 }
 
 test "at a terminal, the stroke indexes can only come from a tee in play" with scenarios {
   with_tool(() => {
-    app = start_command("courses.csv", has_terminal: true)
-    press(app, red_and_white.replace("|", "\r"), "Stroke indexes from (or each):")
-    press(app, "yellow\r", "Nothing matches that. The choices are: Red; White")
-    expect becomes_true(1s, () => screen(app).count("Stroke indexes from (or each):") == 2)
+    app = start_at_terminal()
+    press(app, red_and_white, "Stroke indexes from (or each):")
+    press(app, "yellow|", "Nothing matches that. The choices are: Red; White")
+    expect_asked(app, "Stroke indexes from (or each):", times: 2)
     open_menu(app, "")
     expect menu_rows(app) == ["Red", "White"]
-    press(app, "{down}\r", "Allowance 100%, stroke indexes from White")
+    press(app, "{down}|", "Allowance 100%, stroke indexes from White")
   })
 }
 
 test "at a terminal, Tab doesn't offer each for the stroke indexes, but it can be typed"
     with scenarios {
   with_tool(() => {
-    app = start_command("courses.csv", has_terminal: true)
-    press(app, red_and_white.replace("|", "\r"), "Stroke indexes from (or each):")
-    press(app, "eac\t\r", "Nothing matches that. The choices are: Red; White")
-    press(app, "each\r", "Allowance 100%, stroke indexes from each tee")
+    app = start_at_terminal()
+    press(app, red_and_white, "Stroke indexes from (or each):")
+    press(app, "eac\t|", "Nothing matches that. The choices are: Red; White")
+    press(app, "each|", "Allowance 100%, stroke indexes from each tee")
   })
 }
 
 test "at a terminal, a tee can be named after each is refused" with scenarios {
   with_tool(() => {
-    app = start_command("courses.csv", has_terminal: true)
-    press(app, upset_fourball.replace("|", "\r"), "Stroke indexes from (or each):")
-    press(app, "each\r", "With each, Cy would get more strokes than Ann on hole 2")
-    expect becomes_true(1s, () => screen(app).count("Stroke indexes from (or each):") == 2)
+    app = start_at_terminal()
+    press(app, upset_fourball, "Stroke indexes from (or each):")
+    press(app, "each|", "With each, Cy would get more strokes than Ann on hole 2")
+    expect_asked(app, "Stroke indexes from (or each):", times: 2)
     expect not screen(app).contains("Allowance")
-    press(app, "white\r", "Allowance 90%, stroke indexes from White")
+    press(app, "white|", "Allowance 90%, stroke indexes from White")
   })
 }
 
 test "at a terminal, a tee can be named after each is refused as uneven" with scenarios {
   with_tool(() => {
-    app = start_command("courses.csv", has_terminal: true)
-    press(app, "{uneven_singles}each|".replace("|", "\r"), "With each, Bob would be two strokes")
-    expect becomes_true(1s, () => screen(app).count("Stroke indexes from (or each):") == 2)
-    press(app, "white\r", "a stroke given back")
+    app = start_at_terminal()
+    press(app, "{uneven_singles}each|", "With each, Bob would be two strokes")
+    expect_asked(app, "Stroke indexes from (or each):", times: 2)
+    press(app, "white|", "a stroke given back")
     card = card_on_screen(app)
     expect holes_with(card, 0, -1) == [15]
     expect (holes_with(card, 1, 0), holes_with(card, 1, 1).size) == ([6, 15], 16)
@@ -791,23 +764,23 @@ test "each isn't in the menu of tees, but can still be typed after Esc or a mist
     with scenarios {
   with_tool(() => {
     app = start_at_course_question()
-    press(app, "heath\reac\r", "The choices are: White; Yellow; Red; Winter Yellow")
+    press(app, "heath|eac|", "The choices are: White; Yellow; Red; Winter Yellow")
     open_menu(app, "")
     expect menu_rows(app) == ["White", "Yellow", "Red", "Winter Yellow"]
-    app.type_text(escape)
-    expect becomes_true(1s, () => screen(app).count("(or each):") == 3)
-    press(app, "each\r", "Tee for Ann:")
+    type_keys(app, escape)
+    expect_asked(app, "(or each):", times: 3)
+    press(app, "each|", "Tee for Ann:")
   })
 }
 
 test "a player's own tee has Tab, a menu and another try" with scenarios {
   with_tool(() => {
     app = start_at_course_question()
-    press(app, "heath\reach\rblue\r", "Nothing matches that.")
+    press(app, "heath|each|blue|", "Nothing matches that.")
     press(app, "wh\t", "Tee for Ann: White")
-    open_menu(app, "\ryel")
+    open_menu(app, "|yel")
     expect menu_rows(app) == ["Yellow", "Winter Yellow"]
-    press(app, "{down}\r", "Bob     Winter Yellow   12.4      11        0       11  receives 11")
+    press(app, "{down}|", "Bob     Winter Yellow   12.4      11        0       11  receives 11")
     expect screen(app).contains("Ann     White           +2.3      +2        2        0  none")
   })
 }
@@ -817,18 +790,9 @@ test "Ctrl-C stops the program, at a question or in a menu" with scenarios {
   with_tool(() => {
     app = start_at_course_question()
     if is_in_menu { open_menu(app, "") }
-    app.type_text(control_c)
+    type_keys(app, control_c)
     expect app.wait_for_exit(1s) == 130
   })
-}
-
-fn open_menu(app: HostProcess, typed: Str) { press(app, "{typed}\r", "Which one?") }
-
-// Returns the names that the open menu shows, without the mark beside the one at the cursor.
-fn menu_rows(app: HostProcess) -> List<Text> {
-  shown = screen(app)
-  (_, some(menu)) = shown.cut_text("Which one?") else panic("no menu is open")
-  menu.trim_end().lines()[1..].map(line => copy line.trim_prefix(">").trim())
 }
 
 // A menu is left in the same way whether or not something has been typed to narrow it.
@@ -840,7 +804,7 @@ fn go_to(place: Place, app: HostProcess, ambiguous: Str) {
 }
 
 fn end_input(app: HostProcess, is_by_key: Bool) {
-  if is_by_key { app.type_text(control_d) } else { app.close_input() }
+  if is_by_key { type_keys(app, control_d) } else { app.close_input() }
 }
 
 test "input that ends within a match is a failure, at a question or in a menu" with scenarios {
@@ -860,7 +824,7 @@ test "input that ends between matches is a normal end, at a question or in a men
   is_by_key = each(true, false)
   with_tool(() => {
     app = start_at_course_question()
-    press(app, "heath\rwhite\r", "White tee")
+    press(app, "heath|white|", "White tee")
     go_to(place, app, "l")
     end_input(app, is_by_key)
     expect app.wait_for_exit(1s) == 0
@@ -872,7 +836,7 @@ test "in a menu, the first of Ctrl-C and Ctrl-D decides the exit code" with scen
   with_tool(() => {
     app = start_at_course_question()
     open_menu(app, "kings")
-    app.type_text(keys)
+    type_keys(app, keys)
     expect app.wait_for_exit(1s) == exit_code
   })
 }
@@ -880,19 +844,19 @@ test "in a menu, the first of Ctrl-C and Ctrl-D decides the exit code" with scen
 test "a terminal that can't draw a menu asks for more of the name" with scenarios {
   with_tool(() => {
     app = start_at_course_question("TERM=dumb")
-    press(app, "kings\r", "That could be")
+    press(app, "kings|", "That could be")
 
     // The simulated terminal echoes no Enter, so on its screen this line is wrapped.
     expect app.terminal_output().contains("That could be any of: Kingsmoor Old; Kingsmoor New")
-    press(app, "kings new\r", "Tee at Kingsmoor New (or each):")
+    press(app, "kings new|", "Tee at Kingsmoor New (or each):")
   })
 }
 
 test "while another program has the cards, the terminal is never taken over" with scenarios {
   with_tool(() => {
     app = start_command("courses.csv", has_piped_output: true, has_terminal: true)
-    press(app, "s\rAnn\r+2.3\rBob\r12.4\rkings\r", "That could be")
-    app.type_text("heath\rwh\r{fourball.replace("|", "\r")}\rquit\r")
+    press(app, "s|Ann|+2.3|Bob|12.4|kings|", "That could be")
+    type_keys(app, "heath|wh|{fourball}|quit|")
     expect app.wait_for_exit(1s) == 0
     expect app.stdout() == answer(singles + fourball).stdout
     expect not app.terminal_output().contains(escape)
@@ -904,12 +868,12 @@ test "while another program has the cards, the terminal is never taken over" wit
 
 test "Tab completes a player from an earlier match, with their latest index" with scenarios {
   with_tool(() => {
-    app = start_command("courses.csv", has_terminal: true)
-    press(app, "s\rAnn Lee\r+2.3\rAnn Roe\r9\rheath\rred\r", "Red tee")
-    press(app, "s\rAnn Lee\r+1.8\rBob\r9\rheath\rwhite\r", "White tee")
+    app = start_at_terminal()
+    press(app, "s|Ann Lee|+2.3|Ann Roe|9|heath|red|", "Red tee")
+    press(app, "s|Ann Lee|+1.8|Bob|9|heath|white|", "White tee")
 
     // Once Ann Roe is in the match, "ann" can only be completed to the other.
-    press(app, "s\rroe\t\r\t\rann\t\r\t\rheath\ryellow\r", "Yellow tee")
+    press(app, "s|roe\t|\t|ann\t|\t|heath|yellow|", "Yellow tee")
     expect screen(app).contains("Ann Roe    9.0       8        8  receives 8")
     expect screen(app).contains("Ann Lee   +1.8      +4       +4  gives back 4")
   })
@@ -918,8 +882,8 @@ test "Tab completes a player from an earlier match, with their latest index" wit
 // Types the keys and Enter at a question that's being asked for the second time, and returns the
 // answer that they leave on its line.
 fn second_answer(app: HostProcess, question: Str, keys: Str) -> Text {
-  expect becomes_true(1s, () => screen(app).count(question) == 2)
-  app.type_text("{keys}\r")
+  expect_asked(app, question, times: 2)
+  type_keys(app, "{keys}|")
   expect becomes_true(1s, () => lines_from_second(app, question).size > 1)
   lines_from_second(app, question)[0].trim()
 }
@@ -937,8 +901,8 @@ test "Tab doesn't replace an index with the player's earlier one" with scenarios
     ("Bob", "2.3\t", "2.3"),
   )
   with_tool(() => {
-    app = start_command("courses.csv", has_terminal: true)
-    press(app, "s\rAnn\r14.0\rBob\r+2.3\rheath\rwhite\rs\r{name}\r", "White tee")
+    app = start_at_terminal()
+    press(app, "s|Ann|14.0|Bob|+2.3|heath|white|s|{name}|", "White tee")
     expect second_answer(app, "Handicap index for {name}:", keys) == expected
   })
 }
@@ -955,8 +919,8 @@ test "Tab only ever adds to the end of an index, wherever the cursor is" (seed: 
 
   steps_back = if rng.below(2) == 0 { 0 } else { rng.below(typed.size + 1) }
   with_tool(() => {
-    app = start_command("courses.csv", has_terminal: true)
-    press(app, "s\rAnn\r{earlier}\rBob\r9\rheath\rwhite\rs\rAnn\r", "White tee")
+    app = start_at_terminal()
+    press(app, "s|Ann|{earlier}|Bob|9|heath|white|s|Ann|", "White tee")
     expect second_answer(app, "Handicap index for Ann:", "{typed}{left.repeat(steps_back)}\t")
       == if steps_back == 0 and earlier.starts_with(typed) { earlier } else { typed }
   })
@@ -965,9 +929,9 @@ test "Tab only ever adds to the end of an index, wherever the cursor is" (seed: 
 test "Tab leaves each alone beside a tee named Beach, but still completes that" with scenarios {
   with_courses(beach_courses.replace("Red", "White").bytes, () => {
     app = start_at_course_question()
-    press(app, "dunes\rbea\t", "Tee at Dunes (or each): Beach")
-    press(app, "\rs\rAnn\r1\rBob\r9\rdunes\r", "Beach tee")
-    press(app, "each\t\r", "Tee for Ann:")
+    press(app, "dunes|bea\t", "Tee at Dunes (or each): Beach")
+    press(app, "|s|Ann|1|Bob|9|dunes|", "Beach tee")
+    press(app, "each\t|", "Tee for Ann:")
   })
 }
 
@@ -975,11 +939,11 @@ test "wherever each is offered, Tab doesn't change what the whole word means" wi
   tee = each("Beach", "Each Way")
   typed = each("each", " EACH ", "each{left}{left}", "Each{left.repeat(4)}")
   with_courses(beach_courses.replace("Beach", tee).bytes, () => {
-    app = start_command("courses.csv", has_terminal: true)
-    press(app, "s\rAnn\r1\rBob\r9\rcove\r{typed}\t\r", "Tee for Ann:")
+    app = start_at_terminal()
+    press(app, "s|Ann|1|Bob|9|cove|{typed}\t|", "Tee for Ann:")
 
     // It isn't offered for a player's own tee, so there it's part of a name.
     press(app, "each\t", "Tee for Ann: {tee}")
-    press(app, "\rred\r{typed}\t\r", "stroke indexes from each tee")
+    press(app, "|red|{typed}\t|", "stroke indexes from each tee")
   })
 }
