@@ -1,4 +1,4 @@
-// Lists of stroke indexes and course files that several tests share.
+// Lists of stroke indexes, course files and answers that several tests share.
 
 pub const sample_courses: [u8] = embed "../courses.csv"
 
@@ -27,3 +27,10 @@ pub fn tee_row(
 pub fn course_file(rows: [Text]) -> Text {
   "course,tee,rating,slope,par,stroke indexes\n" + rows.join("")
 }
+
+// These answer the questions about a match on the sample courses, with a | for Enter.
+pub const singles = "singles|Ann|+2.3|Bob|12.4|heath|wh|"
+pub const fourball = "f|Ann|+2.3|Bob|12.4|Cat|28|Dee|5.0|king old|blue|"
+
+// Ann is on Red and Bob on White, whose stroke indexes differ. One more answer is needed.
+pub const red_and_white = "singles|Ann|14.0|Bob|10.0|heath|each|red|white|"
