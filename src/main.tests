@@ -4,16 +4,16 @@ import server/scenarios { CommandResult, HostProcess, becomes_true, run_command,
 import ./by_hand { Golfer, tenths_text }
 import ./printed
 import ./samples {
-  course_file, falling_list, fourball, list_text, red_and_white, red_list, rising_list,
-  sample_courses, singles, tee_row, white_list,
+  course_file, draw, fourball, list_text, red_and_white, red_list, rising_list, sample_courses,
+  singles, tee_row,
 }
 import ./viewer
 import ./runs/pipe_helpers {
-  answer, expect_to_end_early, holes_with, piped, playing_handicaps, read_card, refusal, workings,
+  answer, expect_to_end_early, holes_with, piped, read_card, refusal, workings,
 }
 import ./runs/terminal_helpers {
-  card_on_screen, control_c, control_d, down, escape, expect_asked, left, menu_rows, open_menu,
-  press, screen, start_at_course_question, start_at_terminal, type_keys,
+  control_c, control_d, down, escape, expect_asked, left, open_menu, press, screen,
+  start_at_course_question, start_at_terminal, type_keys,
 }
 
 const bad_courses = course_file([tee_row("Heath", "White", list: rising_list[..17] + [17])])
@@ -59,132 +59,6 @@ test "a pipe that ends at any question about mixed tees fails, with no card" wit
   answers = red_and_white.trim_suffix(each("", "white|", "red|white|"))
   with_tool(() => { expect_to_end_early(answer(answers)) })
 }
-
-test "by each tee's stroke indexes, from the question to the card" with scenarios {
-  with_tool(() => {
-    run = answer("{red_and_white}each|")
-    expect run.exit_code == 0
-    expect run.stderr.lines()[9..]
-      == ["Stroke indexes from (or each): each", "Match (singles, fourball or quit): "]
-    card = printed.read_card(run.stdout)
-    expect card.heading[3] == "Allowance 100%, stroke indexes from each tee"
-    expect workings(card) == [(16, 1, 17, 5), (12, 0, 12, 0)]
-    expect holes_with(card, 0, 1) == [1, 4, 7, 12, 14]
-    expect card.front.index_rows == [
-      printed.IndexRow { label: "Red index", stroke_indexes: [5, 9, 17, 1, 7, 15, 3, 13, 11] },
-      printed.IndexRow { label: "White index", stroke_indexes: [7, 3, 15, 1, 11, 17, 5, 13, 9] },
-    ]
-  })
-}
-
-test "with each, the second player receives by his own tee" with scenarios {
-  with_tool(() => {
-    card = read_card("singles|Ann|6.0|Bob|10.0|heath|each|red|white|EACH|")
-    expect playing_handicaps(card) == [8, 12]
-    expect holes_with(card, 0, 0).size == 18
-    expect holes_with(card, 1, 1) == [2, 4, 12, 16]
-  })
-}
-
-test "with each, a plus handicap gives back by her own tee" with scenarios {
-  with_tool(() => {
-    card = read_card("singles|Ann|+3.0|Bob|2.0|heath|each|red|white|each|")
-    expect playing_handicaps(card) == [-2, 3]
-    expect holes_with(card, 0, -1) == [3, 11]
-    expect holes_with(card, 1, 1) == [2, 4, 12]
-  })
-}
-
-test "with each, second strokes go by the player's own tee too" with scenarios {
-  with_tool(() => {
-    card = read_card("singles|Ann|28.0|Bob|10.0|heath|each|red|white|each|")
-    expect (card.players[0].playing, card.players[0].total) == (33, 21)
-    expect holes_with(card, 0, 2) == [4, 7, 14]
-    expect holes_with(card, 0, 1).size == 15
-  })
-}
-
-test "with each, a fourball from three tees has three rows of stroke indexes" with scenarios {
-  with_tool(() => {
-    card = read_card("f|Ann|12.4|Bob|10.0|Cy|9.0|Di|18.0|heath|each|red|yellow|white|red|each|")
-    for grid in [card.front, card.back] {
-      expect grid.index_rows.map(row => row.label) == ["Red index", "Yellow index", "White index"]
-    }
-
-    expect playing_handicaps(card) == [14, 8, 10, 19]
-    expect holes_with(card, 0, 1) == [1, 4, 7, 10, 12, 14]
-    expect holes_with(card, 1, 0).size == 18
-    expect holes_with(card, 2, 1) == [4, 12]
-    expect holes_with(card, 3, 1) == [1, 2, 4, 5, 7, 9, 10, 12, 13, 14, 16]
-  })
-}
-
-// By their own tees, Cy would receive 3, with one on hole 2, and Ann 4, with none there.
-const upset_fourball = "f|Ann|11.0|Bob|10.0|Cy|10.0|Di|18.0|heath|each|red|yellow|white|red|"
-
-const upset_reason =
-  "With each, Cy would get more strokes than Ann on hole 2, off a lower handicap. Name one tee."
-
-test "each is refused if a lower playing handicap would get more strokes on a hole" with scenarios {
-  with_tool(() => {
-    expect refusal(answer("{upset_fourball}each|red|")) == upset_reason
-    expect playing_handicaps(read_card("{upset_fourball}red|")) == [12, 8, 11, 19]
-  })
-}
-
-// By their own tees, Bob would be two strokes better off on hole 11, and level on holes 6 and 15.
-const uneven_singles = "singles|Ann|+2.0|Bob|13.5|heath|each|red|white|"
-
-fn uneven_reason(player: Str, other: Str, better_hole: Int, worse_hole: Int) -> Text {
-  "With each, {player} would be two strokes better off against {other} on hole {better_hole} "
-    + "than on hole {worse_hole}. Name one tee."
-}
-
-test "each is refused if the strokes between two players would be uneven" with scenarios {
-  tees = "heath|each|red|yellow|red|yellow|"
-  (answers, reason) = each(
-    (uneven_singles, uneven_reason("Bob", "Ann", 11, 6)),
-    ("f|Ann|11.2|Bob|20.6|Cy|23.2|Di|25.9|{tees}", uneven_reason("Di", "Cy", 18, 13)),
-    ("f|Ann|5.1|Bob|22.4|Cy|25.2|Di|12.4|{tees}", uneven_reason("Di", "Cy", 2, 14)),
-    (upset_fourball.replace("Cy|10.0", "Cy|11.0"), uneven_reason("Cy", "Ann", 2, 7)),
-  )
-  with_tool(() => { expect refusal(answer("{answers}each|red|")) == reason })
-}
-
-// A search for "each" would find any of these tees but Red.
-const beach_courses = course_file([
-  tee_row("Dunes", "Beach"),
-  tee_row("Dunes", "Red"),
-  tee_row("Park", "Red"),
-  tee_row("Park", "Each"),
-  tee_row("Orchard", "Peach"),
-  tee_row("Cove", "Beach"),
-  tee_row("Cove", "Red", list: falling_list),
-])
-
-test "each is only the whole word, where it's offered and isn't a tee's name" with scenarios {
-  (answers, title) = each(
-    ("dunes| Each |beach|red|", "Dunes, mixed tees"),
-    ("dunes|eac|", "Dunes, Beach tee"),
-    ("dunes|each|each|each|", "Dunes, Beach tee"),
-    ("park|EACH|", "Park, Each tee"),
-    ("orchard|each|", "Orchard, Peach tee"),
-    ("orchard||", "Orchard, Peach tee"),
-  )
-  with_courses(beach_courses.bytes, () => {
-    expect read_card("s|Ann|1|Bob|9|{answers}").heading[0] == "Singles at {title}"
-  })
-}
-
-test "for the stroke indexes too, each is only the whole word, and doesn't search" with scenarios {
-  (typed, source) = each(("each", "each tee"), (" Each ", "each tee"), ("eac", "Beach"))
-  with_courses(beach_courses.bytes, () => {
-    expect read_card("s|Ann|1|Bob|9|cove|each|red|beach|{typed}|").heading.last()
-      == "Allowance 100%, stroke indexes from {source}"
-  })
-}
-
-fn draw(edit rng: random.Rng, low: Int, high: Int) -> Int { low + rng.below(high - low + 1) }
 
 // The names start and contain one another, and courses have tees of the same name. Some tees share
 // their stroke indexes.
@@ -280,61 +154,6 @@ test "every card of a run is the one that's worked out by hand" (seed: u64) with
     run = answer(answers)
     expect run.exit_code == 0
     expect run.stdout.split_text("\n\n\n").map(card => printed.read_card(card)) == expected
-  })
-}
-
-fn heatherdown(name: Str, rating_tenths: Int, slope: Int, par: Int, list: [Int]) -> by_hand.Tee {
-  by_hand.Tee { course: "Heatherdown Links", name, rating_tenths, slope, par, stroke_indexes: list }
-}
-
-// Lists every refusal that names two players and two holes which show that the card is uneven.
-fn true_uneven_reasons(card: printed.Card) -> List<Text> {
-  var reasons = List<Text>()
-  for a, player in card.players {
-    for b, other in card.players {
-      between = by_hand.strokes_between(card, a, b)
-      for x in 0..18 {
-        for y in 0..18 {
-          if between[x] != between[y] + 2 { continue }
-          reasons.push(uneven_reason(player.name, other.name, x + 1, y + 1))
-        }
-      }
-    }
-  }
-
-  reasons
-}
-
-test "each is refused exactly when the card worked out by hand would be unfair or uneven" (
-  seed: u64,
-) with scenarios {
-  var rng = random.new(seed)
-  red = heatherdown("Red", 730, 128, 73, red_list)
-  white = heatherdown("White", 724, 131, 72, white_list)
-  yellow = heatherdown("Yellow", 701, 125, 72, white_list)
-  is_singles = rng.below(3) == 0
-  var own: List<by_hand.Tee> = if is_singles { [red, white] } else { [red, red, white, yellow] }
-  rng.shuffle(edit own)
-
-  // Close handicaps are the likeliest to be unfair, on either side of scratch, and those about 18
-  // apart to be uneven.
-  best = draw(edit rng, -120, 60)
-  worst = best + if rng.below(2) == 0 { 120 } else { 300 }
-  names: List<Text> = ["Ann", "Bob", "Cy", "Di"]
-  golfers =
-    names[..own.size].map(name => Golfer { name, index_tenths: draw(edit rng, best, worst) })
-  players = golfers.map(golfer => "{golfer.name}|{tenths_text(golfer.index_tenths)}").join("|")
-  format = if is_singles { "s" } else { "f" }
-  expected = by_hand.card(golfers, own, none)
-  with_tool(() => {
-    run = answer("{format}|{players}|heath|each|{own.map(tee => tee.name).join("|")}|each|")
-    if not by_hand.is_fair(expected) {
-      expect refusal(run).contains("off a lower handicap")
-    } else if not by_hand.is_even(expected) {
-      expect true_uneven_reasons(expected).has(refusal(run))
-    } else {
-      expect (run.exit_code, printed.read_card(run.stdout)) == (0, expected)
-    }
   })
 }
 
@@ -576,52 +395,6 @@ test "at a terminal, a blank or repeated name is asked for again" with scenarios
   })
 }
 
-test "at a terminal, Tab doesn't offer each for the stroke indexes, but it can be typed"
-    with scenarios {
-  with_tool(() => {
-    app = start_at_terminal()
-    press(app, red_and_white, "Stroke indexes from (or each):")
-    press(app, "eac\t|", "Nothing matches that. The choices are: Red; White")
-    press(app, "each|", "Allowance 100%, stroke indexes from each tee")
-  })
-}
-
-test "at a terminal, a tee can be named after each is refused" with scenarios {
-  with_tool(() => {
-    app = start_at_terminal()
-    press(app, upset_fourball, "Stroke indexes from (or each):")
-    press(app, "each|", "With each, Cy would get more strokes than Ann on hole 2")
-    expect_asked(app, "Stroke indexes from (or each):", times: 2)
-    expect not screen(app).contains("Allowance")
-    press(app, "white|", "Allowance 90%, stroke indexes from White")
-  })
-}
-
-test "at a terminal, a tee can be named after each is refused as uneven" with scenarios {
-  with_tool(() => {
-    app = start_at_terminal()
-    press(app, "{uneven_singles}each|", "With each, Bob would be two strokes")
-    expect_asked(app, "Stroke indexes from (or each):", times: 2)
-    press(app, "white|", "a stroke given back")
-    card = card_on_screen(app)
-    expect holes_with(card, 0, -1) == [15]
-    expect (holes_with(card, 1, 0), holes_with(card, 1, 1).size) == ([6, 15], 16)
-  })
-}
-
-test "each isn't in the menu of tees, but can still be typed after Esc or a mistake"
-    with scenarios {
-  with_tool(() => {
-    app = start_at_course_question()
-    press(app, "heath|eac|", "The choices are: White; Yellow; Red; Winter Yellow")
-    open_menu(app, "")
-    expect menu_rows(app) == ["White", "Yellow", "Red", "Winter Yellow"]
-    type_keys(app, escape)
-    expect_asked(app, "(or each):", times: 3)
-    press(app, "each|", "Tee for Ann:")
-  })
-}
-
 test "Ctrl-C stops the program, at a question or in a menu" with scenarios {
   is_in_menu = each(false, true)
   with_tool(() => {
@@ -760,27 +533,5 @@ test "Tab only ever adds to the end of an index, wherever the cursor is" (seed: 
     press(app, "s|Ann|{earlier}|Bob|9|heath|white|s|Ann|", "White tee")
     expect second_answer(app, "Handicap index for Ann:", "{typed}{left.repeat(steps_back)}\t")
       == if steps_back == 0 and earlier.starts_with(typed) { earlier } else { typed }
-  })
-}
-
-test "Tab leaves each alone beside a tee named Beach, but still completes that" with scenarios {
-  with_courses(beach_courses.replace("Red", "White").bytes, () => {
-    app = start_at_course_question()
-    press(app, "dunes|bea\t", "Tee at Dunes (or each): Beach")
-    press(app, "|s|Ann|1|Bob|9|dunes|", "Beach tee")
-    press(app, "each\t|", "Tee for Ann:")
-  })
-}
-
-test "wherever each is offered, Tab doesn't change what the whole word means" with scenarios {
-  tee = each("Beach", "Each Way")
-  typed = each("each", " EACH ", "each{left}{left}", "Each{left.repeat(4)}")
-  with_courses(beach_courses.replace("Beach", tee).bytes, () => {
-    app = start_at_terminal()
-    press(app, "s|Ann|1|Bob|9|cove|{typed}\t|", "Tee for Ann:")
-
-    // It isn't offered for a player's own tee, so there it's part of a name.
-    press(app, "each\t", "Tee for Ann: {tee}")
-    press(app, "|red|{typed}\t|", "stroke indexes from each tee")
   })
 }

@@ -1,4 +1,5 @@
 // Lists of stroke indexes, course files and answers that several tests share.
+import random
 
 pub const sample_courses: [u8] = embed "../courses.csv"
 
@@ -34,3 +35,5 @@ pub const fourball = "f|Ann|+2.3|Bob|12.4|Cat|28|Dee|5.0|king old|blue|"
 
 // Ann is on Red and Bob on White, whose stroke indexes differ. One more answer is needed.
 pub const red_and_white = "singles|Ann|14.0|Bob|10.0|heath|each|red|white|"
+
+pub fn draw(edit rng: random.Rng, low: Int, high: Int) -> Int { low + rng.below(high - low + 1) }
