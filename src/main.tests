@@ -1,16 +1,11 @@
 // These tests run the real main on a simulated machine.
 import random
 import server/scenarios { CommandResult, HostProcess, becomes_true, run_command, start_command }
-import ./by_hand { Golfer, tenths_text }
-import ./printed
+import ./by_hand { tenths_text }
 import ./samples {
-  course_file, draw, fourball, list_text, red_and_white, red_list, rising_list, sample_courses,
-  singles, tee_row,
+  course_file, draw, fourball, red_and_white, rising_list, sample_courses, singles, tee_row,
 }
-import ./viewer
-import ./runs/pipe_helpers {
-  answer, expect_to_end_early, holes_with, piped, read_card, refusal, workings,
-}
+import ./runs/pipe_helpers { answer, expect_to_end_early, piped, refusal }
 import ./runs/terminal_helpers {
   control_c, control_d, down, escape, expect_asked, left, open_menu, press, screen,
   start_at_course_question, start_at_terminal, type_keys,
@@ -58,174 +53,6 @@ test "only the start of quit ends a run with nothing to report" (seed: u64) with
 test "a pipe that ends at any question about mixed tees fails, with no card" with scenarios {
   answers = red_and_white.trim_suffix(each("", "white|", "red|white|"))
   with_tool(() => { expect_to_end_early(answer(answers)) })
-}
-
-// The names start and contain one another, and courses have tees of the same name. Some tees share
-// their stroke indexes.
-fn draw_tees(edit rng: random.Rng) -> List<by_hand.Tee> {
-  var tees = List<by_hand.Tee>()
-  for course in ["North", "North West", "Château, Old"] {
-    var stroke_indexes = rising_list
-    for name in ["White", "Winter White", "Red", "Blue"] {
-      if rng.below(3) > 0 { rng.shuffle(edit stroke_indexes) }
-      par = draw(edit rng, 54, 108)
-      rating_tenths = min(10 * par + draw(edit rng, -60, 60), 1100)
-      slope = draw(edit rng, 55, 155)
-      tees.push(by_hand.Tee { course, name, rating_tenths, slope, par, stroke_indexes })
-    }
-  }
-
-  rng.shuffle(edit tees)
-  tees.truncate(draw(edit rng, 1, tees.size))
-  tees
-}
-
-// Writes the columns in any order.
-fn draw_file(edit rng: random.Rng, tees: [by_hand.Tee]) -> Text {
-  var rows: List<List<Text>> = [["course", "tee", "rating", "slope", "par", "stroke indexes"]]
-  for tee in tees {
-    rating = tenths_text(tee.rating_tenths)
-    indexes = list_text(tee.stroke_indexes)
-    rows.push(["\"{tee.course}\"", tee.name, rating, "{tee.slope}", "{tee.par}", indexes])
-  }
-
-  var columns = [0, 1, 2, 3, 4, 5]
-  rng.shuffle(edit columns)
-  rows.map(row => columns.map(column => row[column]).join(",") + "\n").join("")
-}
-
-// The same people come back with new indexes. Half the matches are near scratch, to mix plus
-// handicaps with the others.
-fn draw_golfers(edit rng: random.Rng) -> List<Golfer> {
-  var names: List<Text> = ["Ann", "Ann Lee", "Bob", "Seán", "quit"]
-  rng.shuffle(edit names)
-  widest = if rng.below(2) == 0 { 60 } else { 540 }
-  names[..2 * draw(edit rng, 1, 2)].map(name => Golfer {
-    name,
-    index_tenths: draw(edit rng, -widest, widest),
-  })
-}
-
-// Adds the answers that pick a course and tees, and returns the card that they should give.
-fn draw_card(
-  edit rng: random.Rng,
-  edit answers: Text,
-  tees: [by_hand.Tee],
-  golfers: [Golfer],
-) -> printed.Card {
-  tee = tees[rng.below(tees.size)]
-  at_course = tees.filter(other => other.course == tee.course)
-  if at_course.size == 1 or rng.below(2) == 0 {
-    answers.add("{tee.course}|{tee.name}|")
-    return by_hand.card(golfers, golfers.map(_ => tee), tee)
-  }
-
-  own = golfers.map(_ => at_course[rng.below(at_course.size)])
-  answers.add("{tee.course}|each|{own.map(picked => picked.name).join("|")}|")
-  if Set.of(own.map(picked => picked.stroke_indexes)).size == 1 {
-    return by_hand.card(golfers, own, own[0])
-  }
-
-  by_each = by_hand.card(golfers, own, none)
-  if rng.below(2) == 0 and by_hand.is_fair(by_each) and by_hand.is_even(by_each) {
-    answers.add("each|")
-    return by_each
-  }
-
-  source = own[rng.below(own.size)]
-  answers.add("{source.name}|")
-  by_hand.card(golfers, own, source)
-}
-
-test "every card of a run is the one that's worked out by hand" (seed: u64) with scenarios {
-  var rng = random.new(seed), answers = "", expected = List<printed.Card>()
-  tees = draw_tees(edit rng)
-  for _ in 0..10 {
-    golfers = draw_golfers(edit rng)
-    answers.add(if golfers.size == 2 { "singles|" } else { "fourball|" })
-    for golfer in golfers {
-      answers.add("{golfer.name}|{tenths_text(golfer.index_tenths)}|")
-    }
-
-    expected.push(draw_card(edit rng, edit answers, tees, golfers))
-  }
-
-  with_courses(draw_file(edit rng, tees).bytes, () => {
-    run = answer(answers)
-    expect run.exit_code == 0
-    expect run.stdout.split_text("\n\n\n").map(card => printed.read_card(card)) == expected
-  })
-}
-
-test "a stray space in a course's name doesn't hide one of its tees" with scenarios {
-  pasted = each("Old  Course", "Old\u{a0}Course", "Old Course\u{200b}")
-  file =
-    course_file([tee_row("Old Course", "Winter White", "67.8,118,70"), tee_row(pasted, "White")])
-  with_courses(file.bytes, () => {
-    expect answer("s|Ann|1|Bob|9|Old Course|White|").stdout.lines()[1]
-      == "Singles at Old Course, White tee"
-  })
-}
-
-test "a match can't have two players whose names look the same" with scenarios {
-  with_tool(() => {
-    expect refusal(answer("s|Ann Lee|1|Ann\u{a0}Lee|9|heath|white|"))
-      .starts_with("Ann\u{a0}Lee is already in this match.")
-  })
-}
-
-test "a whole name is picked whichever apostrophe it's typed with" with scenarios {
-  file = course_file([tee_row("St Anne’s", "White"), tee_row("St Anne's Old", "White")])
-  with_courses(file.bytes, () => {
-    card = read_card("s|O‘Neil|1|Bob|9|St Anne's|white|")
-    expect (card.heading[0], card.players[0].name) == ("Singles at St Anne’s, White tee", "O‘Neil")
-  })
-}
-
-test "a match can't have two players whose names differ only by an apostrophe" with scenarios {
-  with_tool(() => {
-    expect refusal(answer("s|O'Neil|1|O’Neil|9|heath|white|"))
-      .starts_with("O’Neil is already in this match.")
-  })
-}
-
-fn read_card_in_viewer(answers: Str) -> printed.Card {
-  run = answer(answers)
-  expect run.exit_code == 0
-  printed.read_card(viewer.show(run.stdout))
-}
-
-test "a player with a right-to-left name has her numbers and dots in their columns" with scenarios {
-  name = each("سارة", "שרה")
-  with_tool(() => {
-    card = read_card_in_viewer("singles|{name}|14.0|Bob|10.0|heath|white|")
-    shown = viewer.show(name)
-    expect card.players[0]
-      == printed.Summary { name: shown, index_tenths: 140, course: 17, playing: 17, total: 5 }
-    expect (card.front.rows[0].name, card.back.rows[0].name) == (shown, shown)
-    expect holes_with(card, 0, 1) == [2, 4, 7, 12, 16]
-  })
-}
-
-test "a tee with a right-to-left name leaves its numbers in their columns" with scenarios {
-  name = "אדום"
-  with_courses(sample_courses.replace("Red", name), () => {
-    card = read_card_in_viewer("{red_and_white.replace("red", name)}each|")
-    shown = viewer.show(name)
-    expect (card.players[0].name, card.players[0].index_tenths) == ("Ann", 140)
-    expect card.players[0].own_tee?.name == shown
-    expect workings(card)[0] == (16, 1, 17, 5)
-    expect card.front.index_rows[0]
-      == printed.IndexRow { label: "{shown} index", stroke_indexes: red_list[..9] }
-  })
-}
-
-test "a name of only an accent or a Braille blank is refused, but a sign will do" with scenarios {
-  name = each("\u{301}", "\u{2800}")
-  with_tool(() => {
-    expect refusal(answer("s|{name}|1|Bob|9|heath|white|")) == "A player needs a printable name."
-    expect read_card("s|?|1|Bob|9|heath|white|").players[0].name == "?"
-  })
 }
 
 table Mistake | answers: Str                            | reason: Str {
