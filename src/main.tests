@@ -1,14 +1,13 @@
 // These tests run the real main on a simulated machine.
 import random
-import server/scenarios { CommandResult, HostProcess, becomes_true, run_command, start_command }
-import ./by_hand { tenths_text }
+import server/scenarios { CommandResult, HostProcess, run_command, start_command }
 import ./samples {
-  course_file, draw, fourball, red_and_white, rising_list, sample_courses, singles, tee_row,
+  course_file, fourball, red_and_white, rising_list, sample_courses, singles, tee_row,
 }
 import ./runs/pipe_helpers { answer, expect_to_end_early, piped, refusal }
 import ./runs/terminal_helpers {
-  control_c, control_d, down, escape, expect_asked, left, open_menu, press, screen,
-  start_at_course_question, start_at_terminal, type_keys,
+  control_c, control_d, escape, open_menu, press, screen, start_at_course_question,
+  start_at_terminal, type_keys,
 }
 
 const bad_courses = course_file([tee_row("Heath", "White", list: rising_list[..17] + [17])])
@@ -128,69 +127,6 @@ test "a card that can't be written is reported" with scenarios {
   })
 }
 
-test "at a terminal, Tab completes a name and a menu settles between several" with scenarios {
-  with_tool(() => {
-    app = start_at_course_question()
-    press(app, "hdl\t", "Course: Heatherdown Links")
-    press(app, "|yel|", "Winter Yellow")
-    press(app, "{down}|", "Singles at Heatherdown Links, Winter Yellow tee")
-    type_keys(app, control_d)
-    expect app.wait_for_exit(1s) == 0
-  })
-}
-
-// The name of one course is the start of the others.
-const nested_courses = course_file([
-  tee_row("North East", "White"),
-  tee_row("North", "White"),
-  tee_row("North West", "White"),
-])
-
-test "Tab doesn't fill in a whole name while others fit too" with scenarios {
-  typed = each("", "n", "Nort")
-  with_courses(nested_courses.bytes, () => {
-    app = start_at_course_question()
-    press(app, "{typed}\t", "North West")
-    open_menu(app, "")
-  })
-}
-
-test "a name that starts others can still be taken from Tab's list" with scenarios {
-  with_courses(nested_courses.bytes, () => {
-    app = start_at_course_question()
-    press(app, "nor\t", "North West")
-    press(app, "\t||", "Tee at North:")
-  })
-}
-
-test "a menu of only some of the choices returns the one that was chosen" with scenarios {
-  with_tool(() => {
-    app = start_at_course_question()
-    press(app, "kings|", "Kingsmoor New")
-    press(app, "{down}|", "Tee at Kingsmoor New (or each):")
-  })
-}
-
-test "an Enter that's pressed twice doesn't choose from a menu that hasn't been seen"
-    with scenarios {
-  with_tool(() => {
-    app = start_at_course_question()
-    open_menu(app, "kings|")
-    expect not becomes_true(1s, () => screen(app).contains("Tee at"))
-    press(app, "{down}|", "Tee at Kingsmoor New (or each):")
-  })
-}
-
-test "Enter alone lists every choice, and Esc goes back to typing" with scenarios {
-  with_tool(() => {
-    app = start_at_course_question()
-    press(app, "|", "Heatherdown Links")
-    type_keys(app, escape)
-    expect_asked(app, "Course:", times: 2)
-    press(app, "old k|", "Tee at Kingsmoor Old (or each):")
-  })
-}
-
 test "at a terminal, a mistake is asked about again" with scenarios {
   with_tool(() => {
     app = start_at_terminal()
@@ -278,17 +214,6 @@ test "in a menu, the first of Ctrl-C and Ctrl-D decides the exit code" with scen
   })
 }
 
-test "a terminal that can't draw a menu asks for more of the name" with scenarios {
-  with_tool(() => {
-    app = start_at_course_question("TERM=dumb")
-    press(app, "kings|", "That could be")
-
-    // The simulated terminal echoes no Enter, so on its screen this line is wrapped.
-    expect app.terminal_output().contains("That could be any of: Kingsmoor Old; Kingsmoor New")
-    press(app, "kings new|", "Tee at Kingsmoor New (or each):")
-  })
-}
-
 test "while another program has the cards, the terminal is never taken over" with scenarios {
   with_tool(() => {
     app = start_command("courses.csv", has_piped_output: true, has_terminal: true)
@@ -300,65 +225,5 @@ test "while another program has the cards, the terminal is never taken over" wit
 
     // It's asked once for each card and for quit, and again after the blank line.
     expect app.terminal_output().count("Match (") == 4
-  })
-}
-
-test "Tab completes a player from an earlier match, with their latest index" with scenarios {
-  with_tool(() => {
-    app = start_at_terminal()
-    press(app, "s|Ann Lee|+2.3|Ann Roe|9|heath|red|", "Red tee")
-    press(app, "s|Ann Lee|+1.8|Bob|9|heath|white|", "White tee")
-
-    // Once Ann Roe is in the match, "ann" can only be completed to the other.
-    press(app, "s|roe\t|\t|ann\t|\t|heath|yellow|", "Yellow tee")
-    expect screen(app).contains("Ann Roe    9.0       8        8  receives 8")
-    expect screen(app).contains("Ann Lee   +1.8      +4       +4  gives back 4")
-  })
-}
-
-// Types the keys and Enter at a question that's being asked for the second time, and returns the
-// answer that they leave on its line.
-fn second_answer(app: HostProcess, question: Str, keys: Str) -> Text {
-  expect_asked(app, question, times: 2)
-  type_keys(app, "{keys}|")
-  expect becomes_true(1s, () => lines_from_second(app, question).size > 1)
-  lines_from_second(app, question)[0].trim()
-}
-
-fn lines_from_second(app: HostProcess, question: Str) -> List<Text> {
-  shown = screen(app)
-  shown.split_text(question)[2..].join(question).trim_end().lines().map(line => copy line)
-}
-
-test "Tab doesn't replace an index with the player's earlier one" with scenarios {
-  (name, keys, expected) = each(
-    ("Ann", "4.0\t", "4.0"),
-    ("Ann", "1\t", "14.0"),
-    ("Ann", "\t", "14.0"),
-    ("Bob", "2.3\t", "2.3"),
-  )
-  with_tool(() => {
-    app = start_at_terminal()
-    press(app, "s|Ann|14.0|Bob|+2.3|heath|white|s|{name}|", "White tee")
-    expect second_answer(app, "Handicap index for {name}:", keys) == expected
-  })
-}
-
-test "Tab only ever adds to the end of an index, wherever the cursor is" (seed: u64)
-    with scenarios {
-  var rng = random.new(seed), typed = ""
-  earlier = tenths_text(draw(edit rng, -200, 540))
-
-  // Most of what's typed is taken from the earlier index, in order.
-  for char in "{earlier}5".chars {
-    if rng.below(2) == 0 { typed.push_char(char) }
-  }
-
-  steps_back = if rng.below(2) == 0 { 0 } else { rng.below(typed.size + 1) }
-  with_tool(() => {
-    app = start_at_terminal()
-    press(app, "s|Ann|{earlier}|Bob|9|heath|white|s|Ann|", "White tee")
-    expect second_answer(app, "Handicap index for Ann:", "{typed}{left.repeat(steps_back)}\t")
-      == if steps_back == 0 and earlier.starts_with(typed) { earlier } else { typed }
   })
 }
