@@ -1,9 +1,11 @@
 // Runs the real main on a simulated machine. The tests here are about its command line, its course
 // file and where its cards go. Those about the questions are in runs/, with a file for each
 // subject.
-import server/scenarios { CommandResult, run_command, start_command }
-import ./samples { course_file, fourball, rising_list, sample_courses, singles, tee_row }
-import ./runs/pipe_helpers { answer, piped }
+import server/scenarios { CommandResult, becomes_true, run_command, start_command }
+import ./samples {
+  ann_and_bob, course_file, fourball, rising_list, sample_courses, singles, tee_row, white_list,
+}
+import ./runs/pipe_helpers { answer, piped, read_card }
 import ./runs/terminal_helpers { escape, press, type_keys }
 
 const bad_courses = course_file([tee_row("Heath", "White", list: rising_list[..17] + [17])])
@@ -23,6 +25,31 @@ test "a course file that's missing or has a bad tee" with scenarios {
       exit_code: 2,
       stderr: "strokes: in the course file, line 2: the stroke indexes must use each of 1 to 18 "
         + "once, but they leave out 18\n",
+    }
+  })
+}
+
+test "a heading can have capitals, and an underscore for its space" with scenarios {
+  file =
+    "Course,Tee,Rating,Slope,Par,Stroke_Indexes\n" + tee_row("Heath", "White", list: white_list)
+  with_courses(file.bytes, () => {
+    card = read_card("singles|Ann|14.0|Bob|10.0|||")
+    expect (card.heading[0], card.players[0].total) == ("Singles at Heath, White tee", 5)
+  })
+}
+
+test "a row with too few cells ends the list of what's wrong with a course file" with scenarios {
+  file = course_file([
+    tee_row("Heath", "White", "72.4,200,72"),
+    "Heath,Yellow,70.1\n",
+    tee_row("Heath", "Red", "73.0,128,20"),
+  ])
+  with_courses(file.bytes, () => {
+    expect run_command("courses.csv") == CommandResult {
+      exit_code: 2,
+      stderr: "strokes: in the course file, line 2: the slope must be a whole number from 55 to 155\n"
+        + "strokes: in the course file, a row has a different number of cells than the header, "
+        + "on line 3\n",
     }
   })
 }
@@ -56,5 +83,24 @@ test "while another program has the cards, the terminal is never taken over" wit
 
     // It's asked once for each card and for quit, and again after the blank line.
     expect app.terminal_output().count("Match (") == 4
+  })
+}
+
+test "the match question comes before a piped card, and again after a mistake" with scenarios {
+  with_tool(() => {
+    app = start_command("courses.csv", has_piped_output: true, has_terminal: true)
+    type_keys(app, ann_and_bob)
+    expect becomes_true(1s, () => app.stdout().contains("a stroke given back"))
+    expect app.terminal_output().count("Match (") == 2
+    type_keys(app, "t|")
+    expect becomes_true(1s, () => app.terminal_output().count("Match (") == 3)
+    expect app.terminal_output()
+      .contains("Nothing matches that. The choices are: singles; fourball; quit")
+
+    // The simulated terminal doesn't end a plain line's input at Ctrl-D. test/terminal.py presses
+    // it.
+    app.close_input()
+    expect app.wait_for_exit(1s) == 0
+    expect app.stdout() == answer(ann_and_bob).stdout
   })
 }

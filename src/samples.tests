@@ -31,6 +31,7 @@ pub fn course_file(rows: [Text]) -> Text {
 
 // These answer the questions about a match on the sample courses, with a | for Enter.
 pub const singles = "singles|Ann|+2.3|Bob|12.4|heath|wh|"
+pub const ann_and_bob = "singles|Ann|14.0|Bob|10.0|heath|white|"
 pub const fourball = "f|Ann|+2.3|Bob|12.4|Cat|28|Dee|5.0|king old|blue|"
 
 // Ann is on Red and Bob on White, whose stroke indexes differ. One more answer is needed.

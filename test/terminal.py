@@ -47,8 +47,8 @@ class Terminal:
             os.write(self.fd, f"{keys}\r".encode())
         return start
 
-    def quit(self):
-        os.write(self.fd, b"quit\r")
+    def quit(self, keys=b"quit\r"):
+        os.write(self.fd, keys)
         assert os.waitpid(self.pid, 0)[1] == 0
         os.close(self.fd)
 
@@ -87,6 +87,16 @@ for command in [
     f"cat named_pipe & {COMMAND} > named_pipe",
 ]:
     expect_card_on_screen(command)
+
+# After a piped card, a mistake brings the match question back, and Ctrl-D is a normal end.
+terminal = Terminal(f"({COMMAND}; echo $? > exit_code) | tee cards.txt")
+terminal.answer(MATCH)
+start = terminal.answer([("a stroke given back", "t")])
+terminal.wait_for("The choices are: singles; fourball; quit\r\nMatch (", start)
+terminal.quit(b"\x04")
+expect_card_in_file()
+with open("exit_code") as file:
+    assert file.read() == "0\n"
 
 # With the cards in a file, there are still Tab and the menus.
 terminal = Terminal(f"{COMMAND} > cards.txt")

@@ -62,6 +62,17 @@ test "each is refused if the strokes between two players would be uneven" with s
   with_tool(() => { expect refusal(answer("{answers}each|red|")) == reason })
 }
 
+test "each is refused if two plus handicaps would give back on different holes" with scenarios {
+  answers = "f|Ann|+5.0|Bob|+3.0|Cy|+2.0|Di|+4.0|heath|each|red|white|yellow|red|"
+  with_tool(() => {
+    card = read_card("{answers}red|")
+    expect playing_handicaps(card) == [-4, -3, -4, -3]
+    expect card.players.map(player => player.total) == [-1, 0, -1, 0]
+    expect (holes_with(card, 0, -1), holes_with(card, 2, -1)) == ([11], [11])
+    expect refusal(answer("{answers}each|")) == uneven_reason("Cy", "Ann", 11, 15)
+  })
+}
+
 test "each is refused exactly when the card worked out by hand would be unfair or uneven" (
   seed: u64,
 ) with scenarios {

@@ -2,7 +2,7 @@
 import server/scenarios
 import ../main { with_courses, with_tool }
 import ../printed
-import ../samples { course_file, red_and_white, red_list, sample_courses, tee_row }
+import ../samples { ann_and_bob, course_file, red_and_white, red_list, sample_courses, tee_row }
 import ../viewer
 import ./pipe_helpers { answer, holes_with, read_card, refusal, workings }
 
@@ -74,5 +74,16 @@ test "a tee with a right-to-left name leaves its numbers in their columns" with 
     expect workings(card)[0] == (16, 1, 17, 5)
     expect card.front.index_rows[0]
       == printed.IndexRow { label: "{shown} index", stroke_indexes: red_list[..9] }
+  })
+}
+
+test "a right-to-left course has marks of direction, and nothing else on its card does"
+    with scenarios {
+  name = "קיסריה"
+  with_courses(sample_courses.replace("Heatherdown Links", name), () => {
+    card = answer(ann_and_bob.replace("heath", name)).stdout
+    marked = "\u{200e}\u{2068}{name}\u{2069}\u{200e}"
+    expect card.starts_with("\nSingles at {marked}, White tee\n")
+    expect card.char_list().count(char => char != '\n' and char.is_unsafe_to_print()) == 4
   })
 }
