@@ -15,6 +15,73 @@ fn all_on(tee: Tee, players: [Player]) -> List<Competitor> {
   players.map(player => Competitor { player, tee })
 }
 
+// Names that are wide, long or accented, or that look like other parts of the card.
+const awkward_names: List<Text> = [
+  "Al",
+  "Sea\u{301}n",
+  "松山 英樹",
+  "Alexandra Featherstonehaugh-Cholmondeley of that Ilk the Younger",
+  "Hole",
+  "+2",
+  "••",
+]
+
+// `lists` has the label and the tee of each row of stroke indexes.
+fn expect_grids(card: printed.Card, lists: [(Text, Tee)], entries: [Entry]) {
+  expect (card.front.title, card.back.title) == ("Out", "In")
+  expect card.front.holes + card.back.holes == List.filled_by(18, at => at + 1)
+  for (grid, start) in [(card.front, 0), (card.back, 9)] {
+    expect grid.index_rows == lists.map(((label, tee)) => printed.IndexRow {
+      label,
+      stroke_indexes: tee.stroke_indexes.by_hole[start..start + 9],
+    })
+
+    expect grid.rows == entries.map(entry => printed.Row {
+      name: entry.player.name,
+      strokes: entry.strokes[start..start + 9],
+      subtotal: entry.strokes[start..start + 9].sum(),
+    })
+  }
+}
+
+fn expect_one_tee_heading(card: printed.Card, format: Format, tee: Tee) {
+  Difficulty { rating, slope, par } = tee.difficulty
+  (title, allowance) = if format is :singles { ("Singles", 100) } else { ("Fourball", 90) }
+  expect card.heading == [
+    "{title} at Heath, {tee.name} tee",
+    "Rating {rating.units / 10}.{rating.units % 10}, slope {slope}, par {par}, "
+      + "allowance {allowance}%",
+  ]
+}
+
+// The players have to be all on one tee, or all on different ones.
+fn expect_to_read_back(format: Format, competitors: [Competitor], source: Source) {
+  card = printed.read_card(render(format, "Heath", competitors, source))
+  entries = matches.allocate(format, competitors, source)
+  is_mixed = competitors[0].tee != competitors[1].tee
+  if not is_mixed { expect_one_tee_heading(card, format, competitors[0].tee) }
+
+  expect card.players == entries.map(entry => printed.Summary {
+    name: entry.player.name,
+    index_tenths: entry.player.index.units,
+    course: entry.course_handicap,
+    playing: entry.playing_handicap,
+    total: entry.strokes.sum(),
+    own_tee: if is_mixed {
+      printed.OwnTee { name: entry.tee.name, for_par: entry.for_par }
+    } else {
+      none
+    },
+  })
+
+  lists: List<(Text, Tee)> = match source {
+    :one_tee(tee) => [("Stroke index", tee)]
+    :each_tee => competitors.map(each => ("{each.tee.name} index", each.tee))
+  }
+
+  expect_grids(card, lists, entries)
+}
+
 test "a singles card with a plus handicap" {
   tee = white(Difficulty { rating: 72.4, slope: 131, par: 72 }, white_list)
   players = [Player { name: "Ann", index: -2.3 }, Player { name: "Seán", index: 17.0 }]
@@ -51,85 +118,6 @@ test "a singles card with a plus handicap" {
     """
 }
 
-// Counts the marks on a player's two rows, as the player would.
-fn read_marks(card: Str, name: Str) -> List<Int> {
-  var counted = List<Int>()
-  for line in card.lines() {
-    if not line.starts_with("│ {name} ") { continue }
-    cells = line.split_text("│").list()
-    for cell in cells[2..11] { counted.push(cell.count("•") - cell.count("+")) }
-  }
-
-  counted
-}
-
-test "the marks on any card are the strokes that were allocated" (
-  format: Format,
-  indexes: [Index; 4],
-  difficulty: Difficulty,
-  seed: u64,
-) {
-  var by_hole = white_list, rng = random.new(seed)
-  rng.shuffle(edit by_hole)
-  tee = white(difficulty, by_hole)
-  players = List.filled_by(format.player_count, at => Player { name: "P{at}", index: indexes[at] })
-  card = render(format, "Heath", all_on(tee, players), :one_tee(tee))
-  for entry in matches.allocate(format, all_on(tee, players), :one_tee(tee)) {
-    expect read_marks(card, entry.player.name) == entry.strokes
-  }
-}
-
-// Names that are wide, long or accented, or that look like other parts of the card.
-const awkward_names: List<Text> = [
-  "Al",
-  "Sea\u{301}n",
-  "松山 英樹",
-  "Alexandra Featherstonehaugh-Cholmondeley of that Ilk the Younger",
-  "Hole",
-  "+2",
-  "••",
-]
-
-fn expect_to_read_back(format: Format, tee: Tee, players: [Player]) {
-  card = printed.read_card(render(format, "Heath", all_on(tee, players), :one_tee(tee)))
-  entries = matches.allocate(format, all_on(tee, players), :one_tee(tee))
-  Difficulty { rating, slope, par } = tee.difficulty
-  (title, allowance) = if format is :singles { ("Singles", 100) } else { ("Fourball", 90) }
-  expect card.heading == [
-    "{title} at Heath, White tee",
-    "Rating {rating.units / 10}.{rating.units % 10}, slope {slope}, par {par}, "
-      + "allowance {allowance}%",
-  ]
-
-  expect card.players == entries.map(entry => printed.Summary {
-    name: entry.player.name,
-    index_tenths: entry.player.index.units,
-    course: entry.course_handicap,
-    playing: entry.playing_handicap,
-    total: entry.strokes.sum(),
-  })
-
-  expect_grids(card, [("Stroke index", tee)], entries)
-}
-
-// `lists` has the label and the tee of each row of stroke indexes.
-fn expect_grids(card: printed.Card, lists: [(Text, Tee)], entries: [Entry]) {
-  expect (card.front.title, card.back.title) == ("Out", "In")
-  expect card.front.holes + card.back.holes == List.filled_by(18, at => at + 1)
-  for (grid, start) in [(card.front, 0), (card.back, 9)] {
-    expect grid.index_rows == lists.map(((label, tee)) => printed.IndexRow {
-      label,
-      stroke_indexes: tee.stroke_indexes.by_hole[start..start + 9],
-    })
-
-    expect grid.rows == entries.map(entry => printed.Row {
-      name: entry.player.name,
-      strokes: entry.strokes[start..start + 9],
-      subtotal: entry.strokes[start..start + 9].sum(),
-    })
-  }
-}
-
 test "every name and number on any card reads back" (
   format: Format,
   indexes: [Index; 4],
@@ -141,7 +129,8 @@ test "every name and number on any card reads back" (
   rng.shuffle(edit names)
   players =
     List.filled_by(format.player_count, at => Player { name: names[at], index: indexes[at] })
-  expect_to_read_back(format, white(difficulty, by_hole), players)
+  tee = white(difficulty, by_hole)
+  expect_to_read_back(format, all_on(tee, players), :one_tee(tee))
 }
 
 test "the cards with the most strokes read back" {
@@ -149,7 +138,8 @@ test "the cards with the most strokes read back" {
   (rating, par): (handicap.Rating, handicap.Par) = each((40.0, 108), (72.0, 72), (110.0, 54))
   indexes: [Index; 4] = [-54.0, 54.0, 0.0, -0.1]
   players = List.filled_by(format.player_count, at => Player { name: "P{at}", index: indexes[at] })
-  expect_to_read_back(format, white(Difficulty { rating, slope: 155, par }, white_list), players)
+  tee = white(Difficulty { rating, slope: 155, par }, white_list)
+  expect_to_read_back(format, all_on(tee, players), :one_tee(tee))
 }
 
 test "a card for mixed tees has a line for each tee, in the order first picked" {
@@ -191,29 +181,8 @@ test "every player and hole on a card for mixed tees reads back" (
   }
 
   named = competitors[rng.below(competitors.size)].tee
-  expect_mixed_to_read_back(format, competitors, :one_tee(named), [("Stroke index", named)])
-  own_lists = competitors.map(each => ("{each.tee.name} index", each.tee))
-  expect_mixed_to_read_back(format, competitors, :each_tee, own_lists)
-}
-
-fn expect_mixed_to_read_back(
-  format: Format,
-  competitors: [Competitor],
-  source: Source,
-  lists: [(Text, Tee)],
-) {
-  card = printed.read_card(render(format, "Heath", competitors, source))
-  entries = matches.allocate(format, competitors, source)
-  expect card.players == entries.map(entry => printed.Summary {
-    name: entry.player.name,
-    index_tenths: entry.player.index.units,
-    course: entry.course_handicap,
-    playing: entry.playing_handicap,
-    total: entry.strokes.sum(),
-    own_tee: printed.OwnTee { name: entry.tee.name, for_par: entry.for_par },
-  })
-
-  expect_grids(card, lists, entries)
+  expect_to_read_back(format, competitors, :one_tee(named))
+  expect_to_read_back(format, competitors, :each_tee)
 }
 
 test "a card by each tee's stroke indexes has a row for each tee" {
@@ -289,11 +258,12 @@ fn draw_name(edit rng: random.Rng) -> Text {
   parts.join(if rng.below(2) == 0 { " " } else { "" })
 }
 
-// `names` has the course's, four players' and four tees'. If `is_by_each` is none, they all play
-// the first tee.
-fn render_named(format: Format, names: [Text], indexes: [Index], is_by_each: Bool?) -> Text {
+type CardKind = one_tee | mixed_by_one_list | mixed_by_each
+
+// `names` has the course's, four players' and four tees'.
+fn render_named(format: Format, names: [Text], indexes: [Index], kind: CardKind) -> Text {
   competitors = List.filled_by(format.player_count, at => {
-    tee_at = if is_by_each is none { 0 } else { at }
+    tee_at = if kind is :one_tee { 0 } else { at }
     tee = white(Difficulty { rating: 72.4, slope: 131, par: 70 + tee_at }, white_list)
     Competitor {
       player: Player { name: names[1 + at], index: indexes[at] },
@@ -301,14 +271,14 @@ fn render_named(format: Format, names: [Text], indexes: [Index], is_by_each: Boo
     }
   })
 
-  source: Source = if is_by_each == true { :each_tee } else { :one_tee(competitors[0].tee) }
+  source: Source = if kind is :mixed_by_each { :each_tee } else { :one_tee(competitors[0].tee) }
   render(format, names[0], competitors, source)
 }
 
 test "in a viewer, any names are shown just where plain ones of their width would be" (
   format: Format,
   indexes: [Index; 4],
-  is_by_each: Bool?,
+  kind: CardKind,
   seed: u64,
 ) {
   var rng = random.new(seed), names = List<Text>(), plain_names = List<Text>()
@@ -318,7 +288,7 @@ test "in a viewer, any names are shown just where plain ones of their width woul
     names.push(name)
   }
 
-  var expected = render_named(format, plain_names, indexes, is_by_each)
+  var expected = render_named(format, plain_names, indexes, kind)
   var expected_in_old_viewer = expected
   for at, name in names {
     expected = expected.replace(plain_names[at], viewer.show(name))
@@ -326,7 +296,7 @@ test "in a viewer, any names are shown just where plain ones of their width woul
       expected_in_old_viewer.replace(plain_names[at], viewer.show("\u{200e}{name}"))
   }
 
-  card = render_named(format, names, indexes, is_by_each)
+  card = render_named(format, names, indexes, kind)
   expect viewer.show(card) == expected
 
   // A viewer from before Unicode had isolates ignores them.
@@ -335,6 +305,6 @@ test "in a viewer, any names are shown just where plain ones of their width woul
 
 test "a card with no right-to-left text has no marks of direction" {
   name = each(awkward_names + ["Ann\u{feff}", "Ann\u{5b8}", "Ali\u{200c}reza", "Ωμέγα", "राम"])
-  card = render_named(:fourball, List.filled(9, name), [1.0, 2.0, 3.0, 4.0], true)
+  card = render_named(:fourball, List.filled(9, name), [1.0, 2.0, 3.0, 4.0], :mixed_by_each)
   expect not card.char_list().any(char => char != '\n' and char.is_unsafe_to_print())
 }
