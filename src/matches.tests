@@ -1,18 +1,18 @@
 import random
 import ./handicap { Difficulty }
+import ./samples { falling_list, rising_list }
 
 // On this tee a course handicap is the rounded index.
 const neutral = Difficulty { rating: 72.0, slope: 113, par: 72 }
 
-// Hole n has stroke index n.
-fn plain_tee(difficulty: Difficulty) -> Tee {
-  Tee { name: "", difficulty, stroke_indexes: StrokeIndexes(List.filled_by(18, hole => hole + 1)) }
+fn plain_tee(difficulty: Difficulty, list: [Int]) -> Tee {
+  Tee { name: "", difficulty, stroke_indexes: StrokeIndexes(list) }
 }
 
-fn in_order() -> Source { :one_tee(plain_tee(neutral)) }
+fn in_order() -> Source { :one_tee(plain_tee(neutral, rising_list)) }
 
-fn competitor(index: Index, difficulty: Difficulty) -> Competitor {
-  Competitor { player: Player { name: "", index }, tee: plain_tee(difficulty) }
+fn competitor(index: Index, difficulty: Difficulty, list: [Int] = rising_list) -> Competitor {
+  Competitor { player: Player { name: "", index }, tee: plain_tee(difficulty, list) }
 }
 
 fn entries(format: Format, indexes: [Index]) -> List<Entry> {
@@ -89,17 +89,7 @@ test "the players and tees that are furthest apart" {
   expect singles.map(entry => entry.strokes.sum()) == [-88, 76 + 54]
 }
 
-fn on_list(index: Index, difficulty: Difficulty, by_hole: [Int]) -> Competitor {
-  Competitor {
-    player: Player { name: "", index },
-    tee: Tee { name: "", difficulty, stroke_indexes: StrokeIndexes(by_hole) },
-  }
-}
-
-// Hole 18 has stroke index 1, and hole 1 has 18.
-fn on_reversed(index: Index) -> Competitor {
-  on_list(index, neutral, List.filled_by(18, hole => 18 - hole))
-}
+fn on_reversed(index: Index) -> Competitor { competitor(index, neutral, falling_list) }
 
 test "with each tee's stroke indexes, a player receives and gives back by their own" {
   competitors = [
@@ -146,10 +136,10 @@ test "two players off the same handicap aren't an upset, though their holes diff
 }
 
 fn on_any_lists(edit rng: random.Rng, drawn: [(Index, Difficulty)]) -> List<Competitor> {
-  var competitors = List<Competitor>(), by_hole = List.filled_by(18, hole => hole + 1)
+  var competitors = List<Competitor>(), by_hole = rising_list
   for (index, difficulty) in drawn {
     rng.shuffle(edit by_hole)
-    competitors.push(on_list(index, difficulty, by_hole))
+    competitors.push(competitor(index, difficulty, by_hole))
   }
 
   competitors
