@@ -120,7 +120,7 @@ fn grid(title: Str, start: Int, tees: [Tee], source: Tee?, players: [Summary]) -
 }
 
 // Whether, on every hole, the strokes never go down from one playing handicap to a higher one.
-pub fn is_fair(card: Card) -> Bool {
+pub fn follows_handicaps(card: Card) -> Bool {
   for grid in [card.front, card.back] {
     for hole in 0..9 {
       in_order = List

@@ -233,80 +233,6 @@ pub fn allocate(format: Format, competitors: [Competitor], source: Source) -> Li
   entries
 }
 
-// A hole, counted from 0, on which the lower of two playing handicaps has more strokes.
-pub data Upset { hole: Size, lower: Entry, higher: Entry }
-
-// Returns an upset on the first hole that has one. It takes two lists of stroke indexes to make
-// one, as when a hole has index 3 for a player who receives 3, and 9 for a player who receives 4.
-pub fn find_upset(entries: [Entry]) -> Upset? {
-  require entries.all(entry => entry.strokes.size == strokes.holes)
-
-  claim (result is none) == follows_handicaps(entries)
-  claim if result is some(upset) {
-    entries.has(upset.lower)
-      and entries.has(upset.higher)
-      and upset.lower.playing_handicap < upset.higher.playing_handicap
-      and upset.lower.strokes[upset.hole] > upset.higher.strokes[upset.hole]
-  }
-
-  for hole in 0..strokes.holes {
-    for at, lower in entries {
-      invariant every a in entries[..at], b in entries {
-        if a.playing_handicap < b.playing_handicap { a.strokes[hole] <= b.strokes[hole] }
-      }
-
-      for higher in entries {
-        if lower.playing_handicap < higher.playing_handicap
-            and lower.strokes[hole] > higher.strokes[hole] {
-          return Upset { hole, lower, higher }
-        }
-      }
-    }
-  }
-
-  none
-}
-
-// Two holes, counted from 0, where `entry` is two strokes better off against `other` on the first.
-pub data Unevenness { entry: Entry, other: Entry, better_hole: Size, worse_hole: Size }
-
-// It takes two lists of stroke indexes to make the strokes between two players uneven.
-pub fn find_unevenness(entries: [Entry]) -> Unevenness? {
-  require entries.all(entry => entry.strokes.size == strokes.holes)
-
-  claim (result is none) == is_even(entries)
-  claim if result is some(found) {
-    entries.has(found.entry)
-      and entries.has(found.other)
-      and found.entry.strokes[found.better_hole] - found.other.strokes[found.better_hole]
-        >= found.entry.strokes[found.worse_hole] - found.other.strokes[found.worse_hole] + 2
-  }
-
-  for at, entry in entries {
-    for other in entries[..at] {
-      gaps = List.filled_by(strokes.holes, hole => entry.strokes[hole] - other.strokes[hole])
-      better_hole = gaps.find_max_by(gap => gap) else panic("a card has holes")
-      worse_hole = gaps.find_min_by(gap => gap) else panic("a card has holes")
-      if gaps[better_hole] - gaps[worse_hole] > 1 {
-        return Unevenness { entry, other, better_hole, worse_hole }
-      }
-    }
-  }
-
-  none
-}
-
-// If the strokes are even, a player who has more on one hole has at least as many on all, and so
-// can't have the lower playing handicap.
-pub proof fn even_follows_handicaps(entries: [Entry]) {
-  require is_even(entries)
-  require every a in entries, b in entries {
-    a.strokes.sum() - b.strokes.sum() == a.playing_handicap - b.playing_handicap
-  }
-
-  claim follows_handicaps(entries)
-}
-
 // Whichever list is used, a player has the same playing handicap and the same total of strokes.
 pub proof fn totals_ignore_the_source(
   format: Format,

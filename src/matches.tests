@@ -3,7 +3,7 @@ import ./handicap { Difficulty }
 import ./samples { falling_list, rising_list }
 
 // On this tee a course handicap is the rounded index.
-const neutral = Difficulty { rating: 72.0, slope: 113, par: 72 }
+pub const neutral = Difficulty { rating: 72.0, slope: 113, par: 72 }
 
 fn plain_tee(difficulty: Difficulty, list: [Int]) -> Tee {
   Tee { name: "", difficulty, stroke_indexes: StrokeIndexes(list) }
@@ -11,7 +11,7 @@ fn plain_tee(difficulty: Difficulty, list: [Int]) -> Tee {
 
 fn in_order() -> Source { :one_tee(plain_tee(neutral, rising_list)) }
 
-fn competitor(index: Index, difficulty: Difficulty, list: [Int] = rising_list) -> Competitor {
+pub fn competitor(index: Index, difficulty: Difficulty, list: [Int] = rising_list) -> Competitor {
   Competitor { player: Player { name: "", index }, tee: plain_tee(difficulty, list) }
 }
 
@@ -89,7 +89,7 @@ test "the players and tees that are furthest apart" {
   expect singles.map(entry => entry.strokes.sum()) == [-88, 76 + 54]
 }
 
-fn on_reversed(index: Index) -> Competitor { competitor(index, neutral, falling_list) }
+pub fn on_reversed(index: Index) -> Competitor { competitor(index, neutral, falling_list) }
 
 test "with each tee's stroke indexes, a player receives and gives back by their own" {
   competitors = [
@@ -104,35 +104,6 @@ test "with each tee's stroke indexes, a player receives and gives back by their 
     [1, 1, 0, 0, 0, 0, 0, 0, 0, 0, 0, 0, 0, 0, 0, 0, 0, 0],
     [0, 0, 0, 0, 0, 0, 0, 0, 0, 0, 0, 0, 0, 0, 0, 1, 1, 1],
   ]
-}
-
-// Returns the hole's number and the two playing handicaps.
-fn upset_in(format: Format, competitors: [Competitor]) -> (Int, Int, Int)? {
-  upset = try find_upset(allocate(format, competitors, :each_tee))
-  (upset.hole + 1, upset.lower.playing_handicap, upset.higher.playing_handicap)
-}
-
-fn fourball_upset(forward: Index, reversed: Index) -> (Int, Int, Int)? {
-  scratch = competitor(0.0, neutral)
-  upset_in(:fourball, [scratch, competitor(forward, neutral), on_reversed(reversed), scratch])
-}
-
-test "an upset is the first hole on which a lower playing handicap has more strokes" {
-  expect fourball_upset(2.0, 3.0) == (1, 2, 3)
-  expect fourball_upset(3.0, 2.0) == (17, 2, 3)
-  expect fourball_upset(1.0, 19.0) == (1, 1, 17)
-  expect fourball_upset(19.0, 1.0) == (18, 1, 17)
-  expect fourball_upset(1.0, 20.0) is none
-  expect fourball_upset(21.0, 22.0) == (1, 19, 20)
-}
-
-test "giving back on a hole where a lower playing handicap doesn't is an upset" {
-  expect fourball_upset(-2.0, -1.0) == (1, -2, -1)
-  expect fourball_upset(-2.0, 1.0) is none
-}
-
-test "two players off the same handicap aren't an upset, though their holes differ" {
-  expect fourball_upset(3.0, 3.0) is none
 }
 
 fn on_any_lists(edit rng: random.Rng, drawn: [(Index, Difficulty)]) -> List<Competitor> {

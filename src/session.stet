@@ -4,8 +4,9 @@ import ./ask
 import ./card
 import ./courses { Course, Tee }
 import ./handicap { Index }
-import ./matches { Competitor, Format, Player, Source, Unevenness, Upset }
+import ./matches { Competitor, Format, Player, Source }
 import ./names
+import ./refusal
 import ./search
 
 const format_question = "Match (singles, fourball or quit)"
@@ -198,30 +199,17 @@ fn ask_stroke_index_source(format: Format, competitors: [Competitor]) -> Source 
 
   tees = matches.tees_in_play(competitors)
   loop {
-    if ask_tee_or_each("Stroke indexes from", tees) is some(tee) { return :one_tee(tee) }
-
-    // With two lists, the strokes between two players may be uneven, and a lower playing handicap
-    // may even get more strokes on a hole. That's the plainer reason, so it's given first.
-    entries = matches.allocate(format, competitors, :each_tee)
-    proof if matches.is_even(entries) { matches.even_follows_handicaps(entries) }
-    if matches.find_upset(entries) is some(upset) {
-      ask.refuse(upset_text(upset))
+    source: Source = if ask_tee_or_each("Stroke indexes from", tees) is some(tee) {
+      :one_tee(tee)
     } else {
-      unevenness = matches.find_unevenness(entries) else return :each_tee
-      ask.refuse(unevenness_text(unevenness))
+      :each_tee
+    }
+
+    match refusal.find(format, competitors, source) {
+      none => return source
+      some(found) => ask.refuse(found.message())
     }
   }
-}
-
-fn upset_text(upset: Upset) -> Text {
-  "With each, {upset.lower.player.name} would get more strokes than {upset.higher.player.name} "
-    + "on hole {upset.hole + 1}, off a lower handicap. Name one tee."
-}
-
-fn unevenness_text(found: Unevenness) -> Text {
-  "With each, {found.entry.player.name} would be two strokes better off against "
-    + "{found.other.player.name} on hole {found.better_hole + 1} than on hole "
-    + "{found.worse_hole + 1}. Name one tee."
 }
 
 // Returns none if the answer is "each".

@@ -74,7 +74,7 @@ fn draw_card(
   }
 
   by_each = by_hand.card(golfers, own, none)
-  if rng.below(2) == 0 and by_hand.is_fair(by_each) and by_hand.is_even(by_each) {
+  if rng.below(2) == 0 and by_hand.follows_handicaps(by_each) and by_hand.is_even(by_each) {
     answers.add("each|")
     return by_each
   }

@@ -9,9 +9,10 @@ import ./pipe_helpers { answer, holes_with, playing_handicaps, read_card, refusa
 import ./terminal_helpers { card_on_screen, expect_asked, press, screen, start_at_terminal }
 
 // By their own tees, Cy would receive 3, with one on hole 2, and Ann 4, with none there.
-const upset_fourball = "f|Ann|11.0|Bob|10.0|Cy|10.0|Di|18.0|heath|each|red|yellow|white|red|"
+const fourball_against_handicaps =
+  "f|Ann|11.0|Bob|10.0|Cy|10.0|Di|18.0|heath|each|red|yellow|white|red|"
 
-const upset_reason =
+const against_handicaps_reason =
   "With each, Cy would get more strokes than Ann on hole 2, off a lower handicap. Name one tee."
 
 // By their own tees, Bob would be two strokes better off on hole 11, and level on holes 6 and 15.
@@ -46,8 +47,8 @@ fn heatherdown(name: Str, rating_tenths: Int, slope: Int, par: Int, list: [Int])
 
 test "each is refused if a lower playing handicap would get more strokes on a hole" with scenarios {
   with_tool(() => {
-    expect refusal(answer("{upset_fourball}each|red|")) == upset_reason
-    expect playing_handicaps(read_card("{upset_fourball}red|")) == [12, 8, 11, 19]
+    expect refusal(answer("{fourball_against_handicaps}each|red|")) == against_handicaps_reason
+    expect playing_handicaps(read_card("{fourball_against_handicaps}red|")) == [12, 8, 11, 19]
   })
 }
 
@@ -57,7 +58,7 @@ test "each is refused if the strokes between two players would be uneven" with s
     (uneven_singles, uneven_reason("Bob", "Ann", 11, 6)),
     ("f|Ann|11.2|Bob|20.6|Cy|23.2|Di|25.9|{tees}", uneven_reason("Di", "Cy", 18, 13)),
     ("f|Ann|5.1|Bob|22.4|Cy|25.2|Di|12.4|{tees}", uneven_reason("Di", "Cy", 2, 14)),
-    (upset_fourball.replace("Cy|10.0", "Cy|11.0"), uneven_reason("Cy", "Ann", 2, 7)),
+    (fourball_against_handicaps.replace("Cy|10.0", "Cy|11.0"), uneven_reason("Cy", "Ann", 2, 7)),
   )
   with_tool(() => { expect refusal(answer("{answers}each|red|")) == reason })
 }
@@ -73,7 +74,7 @@ test "each is refused if two plus handicaps would give back on different holes" 
   })
 }
 
-test "each is refused exactly when the card worked out by hand would be unfair or uneven" (
+test "each is refused exactly when the card by hand would go against the handicaps or be uneven" (
   seed: u64,
 ) with scenarios {
   var rng = random.new(seed)
@@ -84,8 +85,8 @@ test "each is refused exactly when the card worked out by hand would be unfair o
   var own: List<by_hand.Tee> = if is_singles { [red, white] } else { [red, red, white, yellow] }
   rng.shuffle(edit own)
 
-  // Close handicaps are the likeliest to be unfair, on either side of scratch, and those about 18
-  // apart to be uneven.
+  // Strokes are likeliest to go against close handicaps, on either side of scratch, and to be
+  // uneven between those about 18 apart.
   best = draw(edit rng, -120, 60)
   worst = best + if rng.below(2) == 0 { 120 } else { 300 }
   names: List<Text> = ["Ann", "Bob", "Cy", "Di"]
@@ -96,7 +97,7 @@ test "each is refused exactly when the card worked out by hand would be unfair o
   expected = by_hand.card(golfers, own, none)
   with_tool(() => {
     run = answer("{format}|{players}|heath|each|{own.map(tee => tee.name).join("|")}|each|")
-    if not by_hand.is_fair(expected) {
+    if not by_hand.follows_handicaps(expected) {
       expect refusal(run).contains("off a lower handicap")
     } else if not by_hand.is_even(expected) {
       expect true_uneven_reasons(expected).has(refusal(run))
@@ -109,7 +110,7 @@ test "each is refused exactly when the card worked out by hand would be unfair o
 test "at a terminal, a tee can be named after each is refused" with scenarios {
   with_tool(() => {
     app = start_at_terminal()
-    press(app, upset_fourball, "Stroke indexes from (or each):")
+    press(app, fourball_against_handicaps, "Stroke indexes from (or each):")
     press(app, "each|", "With each, Cy would get more strokes than Ann on hole 2")
     expect_asked(app, "Stroke indexes from (or each):", times: 2)
     expect not screen(app).contains("Allowance")
