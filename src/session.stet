@@ -6,8 +6,10 @@ import ./courses { Course, Tee }
 import ./handicap { Index }
 import ./matches { Competitor, Format, Player, Source }
 import ./names
+import ./pick
 import ./refusal
 import ./search
+import ./terminal_access
 
 const format_question = "Match (singles, fourball or quit)"
 
@@ -43,7 +45,7 @@ pub fn run(courses: [Course]) {
       name = ask_name(players, known)
       index = ask_index(name, known)
       players.push(Player { name, index })
-      if ask.is_typed_live() {
+      if terminal_access.is_typed_live() {
         known.retain(player => not names.are_same(player.name, name))
         known.push(Player { name, index })
       }
@@ -69,11 +71,11 @@ fn ask_format(take is_asked: Bool) -> Format? {
       // Quitting loses any matches that follow, so a stray letter from the word mustn't do it.
       found = search.candidates(choices, typed).map(at => choices[at])
       if found == ["quit"] and not "quit".starts_with(names.key(typed)) {
-        ask.refuse_as_unknown(choices)
+        pick.refuse_as_unknown(choices)
         continue
       }
 
-      if ask.resolve(typed, choices) is some(at) { return Format.from_name(choices[at]) }
+      if pick.resolve(typed, choices) is some(at) { return Format.from_name(choices[at]) }
     } catch ask.Stop(:input_ended) {
       return none
     }
@@ -110,10 +112,11 @@ fn ask_index(name: Str, known: [Player]) -> Index {
 
 fn ask_course(courses: [Course]) -> Course {
   claim if succeeds {
-    last ask.pick(choices: courses.map(each => each.name)) returned at and courses.get(at) == result
+    last pick.choice(choices: courses.map(each => each.name)) returned at
+      and courses.get(at) == result
   }
 
-  courses[ask.pick("Course", courses.map(each => each.name))]
+  courses[pick.choice("Course", courses.map(each => each.name))]
 }
 
 // Returns the players in the same order, each with their tee.
@@ -215,7 +218,7 @@ fn ask_stroke_index_source(format: Format, competitors: [Competitor]) -> Source 
 // Returns none if the answer is "each".
 fn ask_tee_or_each(question: Str, tees: [Tee]) -> Tee? {
   claim if succeeds {
-    last ask.pick_or_word(choices: tees.map(each => each.name), word: "each") returned picked
+    last pick.choice_or_word(choices: tees.map(each => each.name), word: "each") returned picked
       and if picked is some(at) {
         result is not none and tees.get(at) == result
       } else {
@@ -223,13 +226,13 @@ fn ask_tee_or_each(question: Str, tees: [Tee]) -> Tee? {
       }
   }
 
-  tees[try ask.pick_or_word("{question} (or each)", tees.map(each => each.name), "each")]
+  tees[try pick.choice_or_word("{question} (or each)", tees.map(each => each.name), "each")]
 }
 
 fn ask_tee(question: Str, tees: [Tee]) -> Tee {
   claim if succeeds {
-    last ask.pick(choices: tees.map(each => each.name)) returned at and tees.get(at) == result
+    last pick.choice(choices: tees.map(each => each.name)) returned at and tees.get(at) == result
   }
 
-  tees[ask.pick(question, tees.map(each => each.name))]
+  tees[pick.choice(question, tees.map(each => each.name))]
 }

@@ -1,0 +1,118 @@
+// Has the secretary pick one of several choices, by part of its name or in a menu.
+import screen_io
+import terminal
+import ./ask
+import ./menu
+import ./names
+import ./search
+import ./terminal_access { may_take_terminal }
+
+// Asks until the answer names one of the choices, and returns its position.
+pub fn choice(question: Str, choices: [Text]) -> Size {
+  claim if succeeds {
+    last resolve(choices: choices) returned some(at) and at == result
+  }
+
+  // It goes by the line that was typed.
+  claim before resolve(typed, _) {
+    last ask.line(question: question) returned answer and answer == typed
+  }
+
+  // It doesn't ask again once an answer has named a choice.
+  claim before ask.line(_, _, _) {
+    every resolve(_, _) returned at { at is none }
+  }
+
+  loop {
+    if resolve(ask.line(question, :names(choices)), choices) is some(at) { return at }
+  }
+}
+
+// Like `choice`, but returns none if the answer is the whole of `word`, and no choice has that
+// name. The word isn't one of the choices, so it never gets in the way of a search, Tab or a menu.
+pub fn choice_or_word(question: Str, choices: [Text], word: Str) -> Size? {
+  claim if succeeds and result is some(picked) {
+    last resolve(choices: choices) returned some(at) and at == picked
+  }
+
+  // It returns none exactly when the word was typed, unless that's the name of a choice.
+  claim if succeeds {
+    last ask.line(question: question) returned answer
+      and (result is none)
+        == (names.are_same(answer, word) and not choices.any(name => names.are_same(name, word)))
+  }
+
+  // It goes by the line that was typed.
+  claim before resolve(typed, _) {
+    last ask.line(question: question) returned answer and answer == typed
+  }
+
+  // It doesn't ask again once an answer has named a choice.
+  claim before ask.line(_, _, _) {
+    every resolve(_, _) returned at { at is none }
+  }
+
+  loop {
+    typed = ask.line(question, :names_or_word(choices, word))
+    if names.are_same(typed, word) and not choices.any(name => names.are_same(name, word)) {
+      return none
+    }
+
+    if resolve(typed, choices) is some(at) { return at }
+  }
+}
+
+// Returns the position of the choice that was meant, or none if the question has to be asked again.
+pub fn resolve(typed: Str, choices: [Text]) -> Size? {
+  // It never guesses. The name was typed whole, is the only one that fits, or was chosen in a menu.
+  claim if succeeds and result is some(at) {
+    (choices.get(at) is some(name) and names.are_same(name, typed))
+      or search.ranked(choices, typed) == [at]
+      or any menu.show(_, options) returned :chosen(row) { options.get(row) == choices.get(at) }
+  }
+
+  // Nor does it refuse an answer, or ask about one, that can mean only one thing.
+  claim if search.candidates(choices, typed) is [only] {
+    succeeds and result == only and menu.show never called
+  }
+
+  // A menu offers every name that the search found, and no other.
+  claim before menu.show(_, options) {
+    options == search.candidates(choices, typed).map(at => choices[at])
+  }
+
+  candidates = search.candidates(choices, typed)
+  if candidates.is_empty() {
+    refuse_as_unknown(choices)
+    return none
+  }
+
+  if candidates is [only] { return only }
+  candidates[try choose(candidates.map(at => choices[at]))]
+}
+
+// Offers a menu. Returns none after Esc, or if there can't be a menu and more has to be typed.
+fn choose(options: [Text]) -> Size? {
+  if not may_take_terminal() { return refuse_as_ambiguous(options) }
+  outcome = terminal.prompt(screen => with screen_io.ScreenIo = screen {
+    menu.show("Which one?", options)
+  }) catch terminal.NoTerminal(_) {
+    return refuse_as_ambiguous(options)
+  }
+
+  match outcome {
+    :chosen(at) => at
+    :dismissed => none
+    :input_ended => fail ask.Stop.input_ended
+    :interrupted => fail ask.Stop.interrupted
+  }
+}
+
+pub fn refuse_as_unknown(choices: [Text]) {
+  ask.refuse("Nothing matches that. The choices are: {choices.join("; ")}")
+}
+
+fn refuse_as_ambiguous(options: [Text]) -> Size? {
+  ask.refuse("That could be any of: {options.join("; ")}")
+  none
+}
