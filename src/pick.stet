@@ -5,41 +5,37 @@ import ./ask
 import ./menu
 import ./names
 import ./search
+import ./tab
 import ./terminal_access { may_take_terminal }
+
+// The position of a choice, or the word that's offered beside the choices.
+pub type Answer = choice(Size) | word
 
 // Asks until the answer names one of the choices, and returns its position.
 pub fn choice(question: Str, choices: [Text]) -> Size {
+  claim choice_or_word.calls.size <= 1
   claim if succeeds {
-    last resolve(choices: choices) returned some(at) and at == result
+    last choice_or_word(question: question, choices: choices) returned :choice(at) and at == result
   }
 
-  // It goes by the line that was typed.
-  claim before resolve(typed, _) {
-    last ask.line(question: question) returned answer and answer == typed
-  }
-
-  // It doesn't ask again once an answer has named a choice.
-  claim before ask.line(_, _, _) {
-    every resolve(_, _) returned at { at is none }
-  }
-
-  loop {
-    if resolve(ask.line(question, :names(choices)), choices) is some(at) { return at }
-  }
+  :choice(at) = choice_or_word(question, choices, none) else panic("no word was offered")
+  at
 }
 
-// Like `choice`, but returns none if the answer is the whole of `word`, and no choice has that
-// name. The word isn't one of the choices, so it never gets in the way of a search, Tab or a menu.
-pub fn choice_or_word(question: Str, choices: [Text], word: Str) -> Size? {
-  claim if succeeds and result is some(picked) {
+// Asks until the answer names one of the choices, or is the whole of `word`. The word isn't one of
+// the choices, so it never gets in the way of a search, Tab or a menu.
+pub fn choice_or_word(question: Str, choices: [Text], word: Str?) -> Answer {
+  claim if succeeds and result is :choice(picked) {
     last resolve(choices: choices) returned some(at) and at == picked
   }
 
-  // It returns none exactly when the word was typed, unless that's the name of a choice.
+  // It returns the word exactly when that was typed, unless it's the name of a choice.
   claim if succeeds {
     last ask.line(question: question) returned answer
-      and (result is none)
-        == (names.are_same(answer, word) and not choices.any(name => names.are_same(name, word)))
+      and (result is :word)
+        == (word is some(offered)
+          and names.are_same(answer, offered)
+          and not choices.any(name => names.are_same(name, offered)))
   }
 
   // It goes by the line that was typed.
@@ -52,14 +48,21 @@ pub fn choice_or_word(question: Str, choices: [Text], word: Str) -> Size? {
     every resolve(_, _) returned at { at is none }
   }
 
-  loop {
-    typed = ask.line(question, :names_or_word(choices, word))
-    if names.are_same(typed, word) and not choices.any(name => names.are_same(name, word)) {
-      return none
-    }
-
-    if resolve(typed, choices) is some(at) { return at }
+  offer: tab.Offer = if word is some(offered) {
+    :names_or_word(choices, offered)
+  } else {
+    :names(choices)
   }
+
+  loop {
+    typed = ask.line(question, offer)
+    if word is some(offered) and means_word(typed, offered, choices) { return :word }
+    if resolve(typed, choices) is some(at) { return :choice(at) }
+  }
+}
+
+fn means_word(typed: Str, word: Str, choices: [Text]) -> Bool {
+  names.are_same(typed, word) and not choices.any(name => names.are_same(name, word))
 }
 
 // Returns the position of the choice that was meant, or none if the question has to be asked again.
@@ -93,11 +96,9 @@ pub fn resolve(typed: Str, choices: [Text]) -> Size? {
 
 // Offers a menu. Returns none after Esc, or if there can't be a menu and more has to be typed.
 fn choose(options: [Text]) -> Size? {
-  if not may_take_terminal() { return refuse_as_ambiguous(options) }
-  outcome = terminal.prompt(screen => with screen_io.ScreenIo = screen {
-    menu.show("Which one?", options)
-  }) catch terminal.NoTerminal(_) {
-    return refuse_as_ambiguous(options)
+  outcome = show_menu(options) else {
+    ask.refuse("That could be any of: {options.join("; ")}")
+    return none
   }
 
   match outcome {
@@ -108,11 +109,16 @@ fn choose(options: [Text]) -> Size? {
   }
 }
 
-pub fn refuse_as_unknown(choices: [Text]) {
-  ask.refuse("Nothing matches that. The choices are: {choices.join("; ")}")
+// Returns none if the terminal can't show one.
+fn show_menu(options: [Text]) -> menu.Outcome? {
+  if not may_take_terminal() { return none }
+  terminal.prompt(screen => with screen_io.ScreenIo = screen {
+    menu.show("Which one?", options)
+  }) catch terminal.NoTerminal(_) {
+    return none
+  }
 }
 
-fn refuse_as_ambiguous(options: [Text]) -> Size? {
-  ask.refuse("That could be any of: {options.join("; ")}")
-  none
+pub fn refuse_as_unknown(choices: [Text]) {
+  ask.refuse("Nothing matches that. The choices are: {choices.join("; ")}")
 }

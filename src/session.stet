@@ -219,14 +219,17 @@ fn ask_stroke_index_source(format: Format, competitors: [Competitor]) -> Source 
 fn ask_tee_or_each(question: Str, tees: [Tee]) -> Tee? {
   claim if succeeds {
     last pick.choice_or_word(choices: tees.map(each => each.name), word: "each") returned picked
-      and if picked is some(at) {
+      and if picked is :choice(at) {
         result is not none and tees.get(at) == result
       } else {
         result is none
       }
   }
 
-  tees[try pick.choice_or_word("{question} (or each)", tees.map(each => each.name), "each")]
+  match pick.choice_or_word("{question} (or each)", tees.map(each => each.name), "each") {
+    :choice(at) => tees[at]
+    :word => none
+  }
 }
 
 fn ask_tee(question: Str, tees: [Tee]) -> Tee {
