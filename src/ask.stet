@@ -12,9 +12,9 @@ import ./terminal_access { is_screen_shared, is_typed_live, may_take_terminal }
 // Why no more answers can be had.
 pub type Stop = input_ended | answer_refused | interrupted
 
-// Returns the line that's typed. `offer` is for Tab, and `is_asked` is from `ask_before_card`.
-pub fn line(question: Str, offer: tab.Offer, is_asked: Bool = false) -> Text {
-  if is_asked or not may_take_terminal() { return plain_line(question, is_asked) }
+// Returns the line that's typed. `offer` is for Tab.
+pub fn line(question: Str, offer: tab.Offer) -> Text {
+  if not may_take_terminal() { return plain_line(question) }
   answer = terminal.prompt(screen => with screen_io.ScreenIo = screen {
     edit_line(question, offer)
   }) catch terminal.NoTerminal(_) {
@@ -26,6 +26,19 @@ pub fn line(question: Str, offer: tab.Offer, is_asked: Bool = false) -> Text {
     :eof => fail Stop.input_ended
     :interrupted => fail Stop.interrupted
   }
+}
+
+// Prints a card, and returns the answer to the question that follows it. If another program has the
+// cards, that question could land in the middle of this one, so it's written first.
+pub fn line_after_card(card: Str, question: Str, offer: tab.Offer) -> Text {
+  if is_typed_live() and is_screen_shared() {
+    write_question(question)
+    io.write_stdout(card)
+    return read_plain_answer(question)
+  }
+
+  io.write_stdout(card)
+  line(question, offer)
 }
 
 fn edit_line(question: Str, offer: tab.Offer) -> prompt.LineResult {
@@ -57,8 +70,13 @@ AfterCursorCell is AfterCursor {
   fn text(self) -> Text { @after }
 }
 
-fn plain_line(question: Str, is_asked: Bool = false) -> Text {
-  if not is_asked { write_question(question) }
+fn plain_line(question: Str) -> Text {
+  write_question(question)
+  read_plain_answer(question)
+}
+
+// The question has to have been written already.
+fn read_plain_answer(question: Str) -> Text {
   loop {
     typed = io.read_stdin_line(system.no_limit) else {
       io.print_error("")
@@ -74,14 +92,6 @@ fn plain_line(question: Str, is_asked: Bool = false) -> Text {
 }
 
 fn write_question(question: Str) { _ = Stderr.write("{question}: ".bytes) }
-
-// If another program has the cards, the question that follows one could land in the middle of it.
-// So this asks it now, and returns whether it did.
-pub fn ask_before_card(question: Str) -> Bool {
-  if not (is_typed_live() and is_screen_shared()) { return false }
-  write_question(question)
-  true
-}
 
 // Says what's wrong with an answer, and returns if the question can be asked again. In a pipe it
 // can't, since the next line was written for the next question.

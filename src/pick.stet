@@ -8,6 +8,9 @@ import ./search
 import ./tab
 import ./terminal_access { may_take_terminal }
 
+// The choice that an answer meant, and whether it took a menu to find that out.
+pub data Picked { at: Size, is_from_menu: Bool }
+
 // The position of a choice, or the word that's offered beside the choices.
 pub type Answer = choice(Size) | word
 
@@ -25,8 +28,8 @@ pub fn choice(question: Str, choices: [Text]) -> Size {
 // Asks until the answer names one of the choices, or is the whole of `word`. The word isn't one of
 // the choices, so it never gets in the way of a search, Tab or a menu.
 pub fn choice_or_word(question: Str, choices: [Text], word: Str?) -> Answer {
-  claim if succeeds and result is :choice(picked) {
-    last resolve(choices: choices) returned some(at) and at == picked
+  claim if succeeds and result is :choice(at) {
+    last resolve(choices: choices) returned some(picked) and picked.at == at
   }
 
   // It returns the word exactly when that was typed, unless it's the name of a choice.
@@ -44,8 +47,8 @@ pub fn choice_or_word(question: Str, choices: [Text], word: Str?) -> Answer {
   }
 
   // It doesn't ask again once an answer has named a choice.
-  claim before ask.line(_, _, _) {
-    every resolve(_, _) returned at { at is none }
+  claim before ask.line(_, _) {
+    every resolve(_, _) returned picked { picked is none }
   }
 
   offer: tab.Offer = if word is some(offered) {
@@ -57,7 +60,7 @@ pub fn choice_or_word(question: Str, choices: [Text], word: Str?) -> Answer {
   loop {
     typed = ask.line(question, offer)
     if word is some(offered) and means_word(typed, offered, choices) { return :word }
-    if resolve(typed, choices) is some(at) { return :choice(at) }
+    if resolve(typed, choices) is some(picked) { return :choice(picked.at) }
   }
 }
 
@@ -65,18 +68,21 @@ fn means_word(typed: Str, word: Str, choices: [Text]) -> Bool {
   names.are_same(typed, word) and not choices.any(name => names.are_same(name, word))
 }
 
-// Returns the position of the choice that was meant, or none if the question has to be asked again.
-pub fn resolve(typed: Str, choices: [Text]) -> Size? {
+// Returns none if the question has to be asked again.
+pub fn resolve(typed: Str, choices: [Text]) -> Picked? {
   // It never guesses. The name was typed whole, is the only one that fits, or was chosen in a menu.
-  claim if succeeds and result is some(at) {
-    (choices.get(at) is some(name) and names.are_same(name, typed))
-      or search.ranked(choices, typed) == [at]
-      or any menu.show(_, options) returned :chosen(row) { options.get(row) == choices.get(at) }
+  claim if succeeds and result is some(Picked { at, is_from_menu }) {
+    if is_from_menu {
+      any menu.show(_, options) returned :chosen(row) { options.get(row) == choices.get(at) }
+    } else {
+      (choices.get(at) is some(name) and names.are_same(name, typed))
+        or search.ranked(choices, typed) == [at]
+    }
   }
 
   // Nor does it refuse an answer, or ask about one, that can mean only one thing.
   claim if search.candidates(choices, typed) is [only] {
-    succeeds and result == only and menu.show never called
+    succeeds and result == Picked { at: only, is_from_menu: false } and menu.show never called
   }
 
   // A menu offers every name that the search found, and no other.
@@ -90,8 +96,9 @@ pub fn resolve(typed: Str, choices: [Text]) -> Size? {
     return none
   }
 
-  if candidates is [only] { return only }
-  candidates[try choose(candidates.map(at => choices[at]))]
+  if candidates is [only] { return Picked { at: only, is_from_menu: false } }
+  row = try choose(candidates.map(at => choices[at]))
+  Picked { at: candidates[row], is_from_menu: true }
 }
 
 // Offers a menu. Returns none after Esc, or if there can't be a menu and more has to be typed.

@@ -1,17 +1,14 @@
 // The conversation with the secretary: one match after another, each ending with its card.
-import io
 import ./ask
 import ./card
 import ./courses { Course, Tee }
 import ./handicap { Index }
 import ./matches { Competitor, Format, Player, Source }
 import ./names
+import ./next_match
 import ./pick
 import ./refusal
-import ./search
 import ./terminal_access
-
-const format_question = "Match (singles, fourball or quit)"
 
 pub fn run(courses: [Course]) {
   // A card is for the course that was last picked, for the tees that were picked at that course,
@@ -38,8 +35,8 @@ pub fn run(courses: [Course]) {
   // Everyone who has been entered in this run, as they were last entered, for Tab to complete. It's
   // searched at each question, so it stays empty in a pipe, which has no Tab and may be very long.
   var known = List<Player>()
-  var is_format_asked = false
-  while ask_format(is_format_asked) is some(format) {
+  var next = next_match.ask_first()
+  while next is some(format) {
     var players = List<Player>()
     for _ in 0..format.player_count {
       name = ask_name(players, known)
@@ -54,31 +51,8 @@ pub fn run(courses: [Course]) {
     course = ask_course(courses)
     competitors = ask_tees(course, players)
     source = ask_stroke_index_source(format, competitors)
-    is_format_asked = ask.ask_before_card(format_question)
-    io.write_stdout("\n{card.render(format, course.name, competitors, source)}\n")
-  }
-}
-
-// Returns none when the secretary has no more matches.
-fn ask_format(take is_asked: Bool) -> Format? {
-  choices: List<Text> = Format.all.map(format => "{format.name}") + ["quit"]
-  loop {
-    {
-      typed = ask.line(format_question, :names(choices), is_asked)
-      is_asked = false
-      if typed.is_blank() { continue }
-
-      // Quitting loses any matches that follow, so a stray letter from the word mustn't do it.
-      found = search.candidates(choices, typed).map(at => choices[at])
-      if found == ["quit"] and not "quit".starts_with(names.key(typed)) {
-        pick.refuse_as_unknown(choices)
-        continue
-      }
-
-      if pick.resolve(typed, choices) is some(at) { return Format.from_name(choices[at]) }
-    } catch ask.Stop(:input_ended) {
-      return none
-    }
+    text = card.render(format, course.name, competitors, source)
+    next = next_match.print_card_and_ask("\n{text}\n")
   }
 }
 
