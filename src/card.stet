@@ -4,7 +4,7 @@ import extra/prompt/tables
 import ./courses { Tee }
 import ./direction { isolate }
 import ./handicap { Difficulty, handicap_text, index_text }
-import ./matches { Competitor, Entry, Format, Source }
+import ./matches { Competitor, Entry, Format, TeeChoice }
 
 const received_mark = "•"
 const given_back_mark = "+"
@@ -14,7 +14,12 @@ table Nine | title: Str | start: Size {
   back     | "In"       | 9
 }
 
-pub fn render(format: Format, course_name: Str, competitors: [Competitor], source: Source) -> Text {
+pub fn render(
+  format: Format,
+  course_name: Str,
+  competitors: [Competitor],
+  source: TeeChoice,
+) -> Text {
   entries = matches.allocate(format, competitors, source)
   tees = matches.tees_in_play(competitors)
   top = if tees is [only] {
@@ -37,7 +42,7 @@ fn heading(format: Format, course_name: Str, tee: Tee) -> Text {
     + "Rating {rating}, slope {slope}, par {par}, allowance {format.allowance}%\n"
 }
 
-fn mixed_heading(format: Format, course_name: Str, tees: [Tee], source: Source) -> Text {
+fn mixed_heading(format: Format, course_name: Str, tees: [Tee], source: TeeChoice) -> Text {
   var text = "{format.title} at {isolate(course_name)}, mixed tees\n"
   for tee in tees {
     Difficulty { rating, slope, par } = tee.difficulty
@@ -90,7 +95,7 @@ fn total_text(total: Int) -> Text {
   if total > 0 { "receives {total}" } else if total < 0 { "gives back {-total}" } else { "none" }
 }
 
-fn grid(nine: Nine, source: Source, tees: [Tee], entries: [Entry]) -> Text {
+fn grid(nine: Nine, source: TeeChoice, tees: [Tee], entries: [Entry]) -> Text {
   start = nine.start
   end = start + 9
   index_rows: List<List<Text>> = match source {

@@ -55,7 +55,7 @@ fn expect_one_tee_heading(card: printed.Card, format: Format, tee: Tee) {
 }
 
 // The players have to be all on one tee, or all on different ones.
-fn expect_to_read_back(format: Format, competitors: [Competitor], source: Source) {
+fn expect_to_read_back(format: Format, competitors: [Competitor], source: TeeChoice) {
   card = printed.read_card(render(format, "Heath", competitors, source))
   entries = matches.allocate(format, competitors, source)
   is_mixed = competitors[0].tee != competitors[1].tee
@@ -271,7 +271,7 @@ fn render_named(format: Format, names: [Text], indexes: [Index], kind: CardKind)
     }
   })
 
-  source: Source = if kind is :mixed_by_each { :each_tee } else { :one_tee(competitors[0].tee) }
+  source: TeeChoice = if kind is :mixed_by_each { :each_tee } else { :one_tee(competitors[0].tee) }
   render(format, names[0], competitors, source)
 }
 

@@ -14,10 +14,11 @@ pub data Player { name: Text, index: Index }
 // A player, once their tee has been picked.
 pub data Competitor { player: Player, tee: Tee }
 
-// Whose stroke indexes the players go by: one tee's for the whole match, or each their own tee's.
-pub type Source = one_tee(Tee) | each_tee
+// One tee for the whole match, or each player's own. That's chosen for where the players play from,
+// and again for the source of their stroke indexes.
+pub type TeeChoice = one_tee(Tee) | each_tee
 
-fn Source.list_for(self, own: Tee) -> read StrokeIndexes {
+fn TeeChoice.list_for(self, own: Tee) -> read StrokeIndexes {
   if self is :one_tee(tee) { tee.stroke_indexes } else { own.stroke_indexes }
 }
 
@@ -74,7 +75,7 @@ fn baseline(handicaps: [Handicap]) -> Handicap {
   if lowest >= 0 { lowest } else { min(highest, 0) }
 }
 
-spec fn share_a_list(source: Source, a: Entry, b: Entry) -> Bool {
+spec fn share_a_list(source: TeeChoice, a: Entry, b: Entry) -> Bool {
   source is :one_tee(_) or a.tee.stroke_indexes == b.tee.stroke_indexes
 }
 
@@ -98,7 +99,7 @@ pub spec fn is_even(entries: [Entry]) -> Bool {
 }
 
 // Returns an entry for each player, in the same order.
-pub fn allocate(format: Format, competitors: [Competitor], source: Source) -> List<Entry> {
+pub fn allocate(format: Format, competitors: [Competitor], source: TeeChoice) -> List<Entry> {
   require competitors.size == format.player_count
 
   // No player or tee is so extreme that the match can't be worked out.
@@ -237,8 +238,8 @@ pub fn allocate(format: Format, competitors: [Competitor], source: Source) -> Li
 pub proof fn totals_ignore_the_source(
   format: Format,
   competitors: [Competitor],
-  one: Source,
-  other: Source,
+  one: TeeChoice,
+  other: TeeChoice,
 ) {
   require competitors.size == format.player_count
 
@@ -255,7 +256,7 @@ pub proof fn entry_order_is_ignored(
   format: Format,
   one_way: [Competitor],
   other_way: [Competitor],
-  source: Source,
+  source: TeeChoice,
 ) {
   require one_way.size == format.player_count, other_way.size == format.player_count
   require is_permutation(one_way, other_way)

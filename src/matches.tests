@@ -9,7 +9,7 @@ fn plain_tee(difficulty: Difficulty, list: [Int]) -> Tee {
   Tee { name: "", difficulty, stroke_indexes: StrokeIndexes(list) }
 }
 
-fn in_order() -> Source { :one_tee(plain_tee(neutral, rising_list)) }
+fn in_order() -> TeeChoice { :one_tee(plain_tee(neutral, rising_list)) }
 
 pub fn competitor(index: Index, difficulty: Difficulty, list: [Int] = rising_list) -> Competitor {
   Competitor { player: Player { name: "", index }, tee: plain_tee(difficulty, list) }
@@ -136,7 +136,7 @@ test "the order of the players changes nobody's entry" (
   var order = List.filled_by(format.player_count, at => at), rng = random.new(seed)
   competitors = on_any_lists(edit rng, drawn[..format.player_count])
   rng.shuffle(edit order)
-  for source in [in_order(), Source.each_tee] {
+  for source in [in_order(), TeeChoice.each_tee] {
     as_entered = allocate(format, competitors, source)
     expect allocate(format, order.map(at => competitors[at]), source)
       == order.map(at => as_entered[at])

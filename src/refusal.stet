@@ -2,7 +2,7 @@
 //
 // With two lists, the strokes between two players may be uneven, which breaks rule 3 in NOTES.md. A
 // lower playing handicap may even get more strokes on a hole, which breaks rule 5.
-import ./matches { Competitor, Entry, Format, Source, follows_handicaps, is_even }
+import ./matches { Competitor, Entry, Format, TeeChoice, follows_handicaps, is_even }
 import ./strokes
 
 // On `hole`, `favored` would be too well off against `other`. Holes are counted from 0.
@@ -24,7 +24,7 @@ pub fn Refusal.message(self) -> Text {
 }
 
 // Returns none if the match can be played by these stroke indexes.
-pub fn find(format: Format, competitors: [Competitor], source: Source) -> Refusal? {
+pub fn find(format: Format, competitors: [Competitor], source: TeeChoice) -> Refusal? {
   require competitors.size == format.player_count
 
   claim if source is :one_tee(_) { result is none }

@@ -3,7 +3,7 @@ import ./ask
 import ./card
 import ./courses { Course, Tee }
 import ./handicap { Index }
-import ./matches { Competitor, Format, Player, Source }
+import ./matches { Competitor, Format, Player, TeeChoice }
 import ./names
 import ./next_match
 import ./pick
@@ -98,49 +98,44 @@ fn ask_tees(course: Course, players: [Player]) -> List<Competitor> {
   claim if succeeds { result.map(each => each.player) == players }
 
   // Everyone has the tee that was picked for the match, or else the one picked for them.
-  claim if succeeds {
-    last ask_shared_tee(course: course) returned shared and every competitor in result {
-      if shared is some(tee) {
-        competitor.tee == tee
-      } else {
-        any ask_own_tee(at_course, _) returned own { at_course == course and own == competitor }
+  claim if succeeds and course.tees.size == 1 {
+    last ask_tee(tees: course.tees) returned tee and result.all(each => each.tee == tee)
+  } else if succeeds {
+    last ask_tee_or_each(tees: course.tees) returned choice and every competitor in result {
+      match choice {
+        :one_tee(tee) => competitor.tee == tee
+        :each_tee => any ask_tee(question, tees) returned tee {
+          question == own_tee_question(competitor.player)
+            and tees == course.tees
+            and tee == competitor.tee
+        }
       }
     }
   }
 
-  if ask_shared_tee(course) is some(tee) {
-    return players.map(player => Competitor { player, tee })
+  question = "Tee at {course.name}"
+  choice: TeeChoice = if course.tees.size == 1 {
+    :one_tee(ask_tee(question, course.tees))
+  } else {
+    ask_tee_or_each(question, course.tees)
   }
 
   var competitors = List<Competitor>()
-  for player in players { competitors.push(ask_own_tee(course, player)) }
+  for player in players {
+    tee = match choice {
+      :one_tee(shared) => shared
+      :each_tee => ask_tee(own_tee_question(player), course.tees)
+    }
+
+    competitors.push(Competitor { player, tee })
+  }
+
   competitors
 }
 
-// Returns none if each player is to be asked.
-fn ask_shared_tee(course: Course) -> Tee? {
-  claim if succeeds {
-    if course.tees.size == 1 {
-      last ask_tee(tees: course.tees) returned tee and result == tee
-    } else {
-      last ask_tee_or_each(tees: course.tees) returned picked and result == picked
-    }
-  }
+fn own_tee_question(player: Player) -> Text { "Tee for {player.name}" }
 
-  question = "Tee at {course.name}"
-  if course.tees.size == 1 { return ask_tee(question, course.tees) }
-  ask_tee_or_each(question, course.tees)
-}
-
-fn ask_own_tee(course: Course, player: Player) -> Competitor {
-  claim if succeeds {
-    result.player == player and last ask_tee(tees: course.tees) returned tee and result.tee == tee
-  }
-
-  Competitor { player, tee: ask_tee("Tee for {player.name}", course.tees) }
-}
-
-fn ask_stroke_index_source(format: Format, competitors: [Competitor]) -> Source {
+fn ask_stroke_index_source(format: Format, competitors: [Competitor]) -> TeeChoice {
   require competitors.size == format.player_count
 
   claim if succeeds and result is :one_tee(tee) { competitors.any(each => each.tee == tee) }
@@ -151,8 +146,8 @@ fn ask_stroke_index_source(format: Format, competitors: [Competitor]) -> Source 
   } {
     succeeds and result == :one_tee(competitors[0].tee) and ask.line never called
   } else if succeeds {
-    last ask_tee_or_each(tees: matches.tees_in_play(competitors)) returned picked
-      and if picked is some(tee) { result == :one_tee(tee) } else { result is :each_tee }
+    last ask_tee_or_each(tees: matches.tees_in_play(competitors)) returned choice
+      and result == choice
   }
 
   claim if succeeds {
@@ -161,11 +156,9 @@ fn ask_stroke_index_source(format: Format, competitors: [Competitor]) -> Source 
   }
 
   // The only answer that it turns down is "each", and only if the strokes would be uneven.
-  claim every ask_tee_or_each(_, _) returned picked {
-    if picked is some(tee) {
-      succeeds and result == :one_tee(tee)
-    } else if matches.is_even(matches.allocate(format, competitors, :each_tee)) {
-      succeeds and result is :each_tee
+  claim every ask_tee_or_each(_, _) returned choice {
+    if choice is :one_tee(_) or matches.is_even(matches.allocate(format, competitors, choice)) {
+      succeeds and result == choice
     }
   }
 
@@ -176,12 +169,7 @@ fn ask_stroke_index_source(format: Format, competitors: [Competitor]) -> Source 
 
   tees = matches.tees_in_play(competitors)
   loop {
-    source: Source = if ask_tee_or_each("Stroke indexes from", tees) is some(tee) {
-      :one_tee(tee)
-    } else {
-      :each_tee
-    }
-
+    source = ask_tee_or_each("Stroke indexes from", tees)
     match refusal.find(format, competitors, source) {
       none => return source
       some(found) => ask.refuse(found.message())
@@ -189,20 +177,18 @@ fn ask_stroke_index_source(format: Format, competitors: [Competitor]) -> Source 
   }
 }
 
-// Returns none if the answer is "each".
-fn ask_tee_or_each(question: Str, tees: [Tee]) -> Tee? {
+fn ask_tee_or_each(question: Str, tees: [Tee]) -> TeeChoice {
   claim if succeeds {
-    last pick.choice_or_word(choices: tees.map(each => each.name), word: "each") returned picked
-      and if picked is :choice(at) {
-        result is not none and tees.get(at) == result
-      } else {
-        result is none
+    last pick.choice_or_word(choices: tees.map(each => each.name), word: "each") returned answer
+      and match answer {
+        :choice(at) => result is :one_tee(tee) and tees.get(at) == tee
+        :word => result is :each_tee
       }
   }
 
   match pick.choice_or_word("{question} (or each)", tees.map(each => each.name), "each") {
-    :choice(at) => tees[at]
-    :word => none
+    :choice(at) => :one_tee(tees[at])
+    :word => :each_tee
   }
 }
 
