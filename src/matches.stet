@@ -79,7 +79,8 @@ spec fn share_a_list(source: TeeChoice, a: Entry, b: Entry) -> Bool {
   source is :one_tee(_) or a.tee.stroke_indexes == b.tee.stroke_indexes
 }
 
-// Whether no playing handicap has more strokes on any hole than a higher one does.
+// Rule 5 of NOTES.md: whether no playing handicap has more strokes on any hole than a higher one
+// does.
 pub spec fn follows_handicaps(entries: [Entry]) -> Bool {
   every a in entries, b in entries, hole in 0..18 {
     if a.playing_handicap < b.playing_handicap {
@@ -88,8 +89,8 @@ pub spec fn follows_handicaps(entries: [Entry]) -> Bool {
   }
 }
 
-// Whether the strokes between any two players, counting those given back, differ by at most one
-// from hole to hole.
+// Rule 3 of NOTES.md: whether the strokes between any two players, counting those given back,
+// differ by at most one from hole to hole.
 pub spec fn is_even(entries: [Entry]) -> Bool {
   every a in entries, b in entries, x in 0..18, y in 0..18 {
     a.strokes.size == 18
@@ -99,12 +100,17 @@ pub spec fn is_even(entries: [Entry]) -> Bool {
 }
 
 // Returns an entry for each player, in the same order.
+//
+// The claims are grouped under rules 1 to 5 of NOTES.md. With `each`, two players may not share a
+// list, and then rules 3 and 5 can fail between them. So the claims that `share_a_list` limits are
+// completed in session.stet, which refuses such a match and claims both rules of every card.
 pub fn allocate(format: Format, competitors: [Competitor], source: TeeChoice) -> List<Entry> {
   require competitors.size == format.player_count
 
   // No player or tee is so extreme that the match can't be worked out.
   claim never panics
 
+  // Rule 1: each player's handicaps come from their index, their own tee and the allowance.
   claim result.size == competitors.size
   claim every at, entry in result {
     entry.player == competitors[at].player
@@ -123,38 +129,10 @@ pub fn allocate(format: Format, competitors: [Competitor], source: TeeChoice) ->
 
   claim result.all(entry => entry.for_par >= 0) and result.any(entry => entry.for_par == 0)
 
-  // The strokes between any two players add up to the difference in their playing handicaps.
+  // Rule 2: the strokes between any two players add up to the difference in their playing
+  // handicaps.
   claim every a in result, b in result {
     a.strokes.sum() - b.strokes.sum() == a.playing_handicap - b.playing_handicap
-  }
-
-  // No hole gets more than one stroke more than another, on a player's row or between two players
-  // who go by the same list.
-  claim every entry in result, x in entry.strokes, y in entry.strokes { x - y <= 1 }
-  claim every a in result, b in result, x in 0..18, y in 0..18 {
-    if share_a_list(source, a, b) {
-      (a.strokes[x] - b.strokes[x]) - (a.strokes[y] - b.strokes[y]) <= 1
-    }
-  }
-
-  // A harder hole receives a stroke sooner than an easier one, and gives one back later.
-  claim every entry in result, x in 0..18, y in 0..18 {
-    if source is :one_tee(tee) and tee.stroke_indexes.by_hole[x] < tee.stroke_indexes.by_hole[y] {
-      entry.strokes[x] >= entry.strokes[y]
-    }
-  }
-
-  // With each tee's stroke indexes, it's the player's own tee that says which hole is harder.
-  claim every entry in result, x in 0..18, y in 0..18 {
-    if source is :each_tee
-        and entry.tee.stroke_indexes.by_hole[x] < entry.tee.stroke_indexes.by_hole[y] {
-      entry.strokes[x] >= entry.strokes[y]
-    }
-  }
-
-  // Only a plus handicap gives strokes back, and it never receives any.
-  claim every entry in result, on_hole in entry.strokes {
-    if entry.playing_handicap < 0 { on_hole <= 0 } else { on_hole >= 0 }
   }
 
   // Without a plus handicap in the match, the lowest player gets no strokes.
@@ -179,20 +157,50 @@ pub fn allocate(format: Format, competitors: [Competitor], source: TeeChoice) ->
   // Nobody receives or gives back more than their own playing handicap.
   claim every entry in result { entry.strokes.sum().abs() <= entry.playing_handicap.abs() }
 
-  // On no hole does a better player get a stroke from a worse one who goes by the same list.
-  // Indexes only compare on one tee.
+  // Rule 3: no hole gets more than one stroke more than another, on a player's row or between two
+  // players who go by the same list.
+  claim every entry in result, x in entry.strokes, y in entry.strokes { x - y <= 1 }
+  claim every a in result, b in result, x in 0..18, y in 0..18 {
+    if share_a_list(source, a, b) {
+      (a.strokes[x] - b.strokes[x]) - (a.strokes[y] - b.strokes[y]) <= 1
+    }
+  }
+
+  // Rule 4: a harder hole receives a stroke sooner than an easier one, and gives one back later.
+  claim every entry in result, x in 0..18, y in 0..18 {
+    if source is :one_tee(tee) and tee.stroke_indexes.by_hole[x] < tee.stroke_indexes.by_hole[y] {
+      entry.strokes[x] >= entry.strokes[y]
+    }
+  }
+
+  // With each tee's stroke indexes, it's the player's own tee that says which hole is harder.
+  claim every entry in result, x in 0..18, y in 0..18 {
+    if source is :each_tee
+        and entry.tee.stroke_indexes.by_hole[x] < entry.tee.stroke_indexes.by_hole[y] {
+      entry.strokes[x] >= entry.strokes[y]
+    }
+  }
+
+  // Only a plus handicap gives strokes back, and it never receives any.
+  claim every entry in result, on_hole in entry.strokes {
+    if entry.playing_handicap < 0 { on_hole <= 0 } else { on_hole >= 0 }
+  }
+
+  // Rule 5: on no hole does a better player get a stroke from a worse one who goes by the same
+  // list.
   claim every a in result, b in result, hole in 0..18 {
     if share_a_list(source, a, b) and a.playing_handicap <= b.playing_handicap {
       a.strokes[hole] <= b.strokes[hole]
     }
   }
 
+  // In singles that holds whatever the lists, since the two never both receive or both give back.
+  claim if format is :singles or source is :one_tee(_) { follows_handicaps(result) }
+
+  // Indexes only compare on one tee.
   claim every a in result, b in result, hole in 0..18 {
     if a.tee == b.tee and a.player.index <= b.player.index { a.strokes[hole] <= b.strokes[hole] }
   }
-
-  // In singles that holds whatever the lists, since the two never both receive or both give back.
-  claim if format is :singles or source is :one_tee(_) { follows_handicaps(result) }
 
   count = competitors.size
   base_par = lowest_par(competitors)
@@ -234,7 +242,8 @@ pub fn allocate(format: Format, competitors: [Competitor], source: TeeChoice) ->
   entries
 }
 
-// Whichever list is used, a player has the same playing handicap and the same total of strokes.
+// Rule 10: whichever list is used, a player has the same playing handicap and the same total of
+// strokes.
 pub proof fn totals_ignore_the_source(
   format: Format,
   competitors: [Competitor],
@@ -251,7 +260,7 @@ pub proof fn totals_ignore_the_source(
   }
 }
 
-// The order in which the players were entered never changes anyone's strokes.
+// Rule 8: the order in which the players were entered never changes anyone's strokes.
 pub proof fn entry_order_is_ignored(
   format: Format,
   one_way: [Competitor],

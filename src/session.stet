@@ -22,7 +22,8 @@ pub fn run(courses: [Course]) {
       and settled == source
   }
 
-  // On no card does a lower playing handicap get more strokes on a hole than a higher one.
+  // On no card does a lower playing handicap get more strokes on a hole than a higher one. This and
+  // the next claim complete those of matches.allocate, for players who go by different lists.
   claim before card.render(format, _, competitors, source) {
     matches.follows_handicaps(matches.allocate(format, competitors, source))
   }
