@@ -16,9 +16,12 @@ pub type Answer = choice(Size) | word
 
 // Asks until the answer names one of the choices, and returns its position.
 pub fn choice(question: Str, choices: [Text]) -> Size {
+  // It leaves all the asking to one call of `choice_or_word`, whose claims therefore cover it.
   claim choice_or_word.calls.size <= 1
+  claim never uses ask.line except [choice_or_word]
   claim if succeeds {
-    last choice_or_word(question: question, choices: choices) returned :choice(at) and at == result
+    last choice_or_word(question: question, choices: choices, word: none) returned :choice(at)
+      and at == result
   }
 
   :choice(at) = choice_or_word(question, choices, none) else panic("no word was offered")
