@@ -33,9 +33,9 @@
   combining accents and blanks. A card prints a name as it was written. Only a name with right-to-left
   text, Arabic digits included, gets marks of direction: U+200E and U+2068 before it, and U+2069 and
   U+200E after.
-- **A search** ignores accents too, and a whole name picks that choice even if others contain it. If
-  there's only one choice, Enter by itself picks it. Typing in an open menu narrows it, and there a
-  capital matches only a capital, and an apostrophe only its own kind.
+- **A search** ignores case, accents and the kind of apostrophe, and a whole name picks that choice even
+  if others contain it. If there's only one course or tee, Enter by itself picks it. Typing in an open
+  menu narrows it, and there a capital matches only a capital, and an apostrophe only its own kind.
 - **Tab** lists the names that fit or fills in the start that they share, but never a whole name while
   others fit too. It remembers players only until the program ends, since nothing is saved.
 - **The word `each`** isn't searched for at the two questions that offer it, so neither Enter nor Tab

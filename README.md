@@ -1,29 +1,14 @@
 # Match Play Stroke Allocator
 
-Sets up singles and fourball golf matches. It turns each player's handicap index into a playing
-handicap for the tee that they play, and prints a card with everyone's dots.
+This program helps a golf club's match secretary set up singles and fourball matches. It turns each
+player's handicap index into a playing handicap for the tee that they play, and prints a card that
+shows who gets a stroke on which hole.
 
-## Running it
-Build it with `stet release -o out/strokes`, and give it your file of courses:
+## Your first card
+Build the program, and give it the sample courses and the answers for one match. Here Ann, a +2.3,
+plays Bob, a 17, from the White tee at Heatherdown Links:
 
-    out/strokes courses.csv
-
-It asks for the kind of match, each player's name and index (`12.4`, or `+2.3` for a plus handicap),
-and then the course and tee. A few letters of a name are enough. If several names fit, a menu opens,
-and Enter by itself lists them all. Tab completes courses, tees, and players from earlier matches.
-It also completes a player's last index, if that starts with what you've typed.
-After the card it asks for the next match, until you type `quit` or Ctrl-D.
-
-The search takes your letters in order, but allows gaps between them. So at a course with no Red tee,
-`red` may pick Forward Tee Gold without asking. The card's heading names what was picked.
-
-Questions go to standard error and cards to standard output, so `> cards.txt` saves the cards for
-printing. To see them too, use `| tee cards.txt`. While the cards go to another program like that,
-the questions are plain, with no Tab or menus, and the question about the next match comes just above
-each card. Answer it once the card has appeared, or press Enter to see it again.
-
-Answers can be piped in, one to a line:
-
+    stet release -o out/strokes
     printf '%s\n' singles Ann +2.3 Bob 17 heath white | out/strokes courses.csv
 
 The card begins like this, and goes on with the back nine:
@@ -47,6 +32,28 @@ The card begins like this, and goes on with the back nine:
 
 Take one off your score for each `•`, and add one for each `+`. Names in Arabic, Hebrew and other
 right-to-left scripts read in their own direction, and the rest of the card stays in its columns.
+
+## Answering at a terminal
+Without the pipe, the program asks you one question at a time:
+
+    out/strokes courses.csv
+
+It asks for the kind of match, each player's name and index (`12.4`, or `+2.3` for a plus handicap),
+and then the course and tee. After the card it asks for the next match, until you type `quit` or Ctrl-D.
+
+A few letters of a course or tee are enough. If several names fit, a menu opens, and Enter by itself
+lists them all. The search takes your letters in order, but allows gaps between them. So at a course
+with no Red tee, `red` may pick Forward Tee Gold without asking. The card's heading names what was
+picked.
+
+Tab completes courses, tees, and players from earlier matches. It also completes a player's last index,
+if that starts with what you've typed.
+
+## Saving the cards
+Questions go to standard error and cards to standard output, so `> cards.txt` saves the cards for
+printing. To see them too, use `| tee cards.txt`. While the cards go to another program like that,
+the questions are plain, with no Tab or menus, and the question about the next match comes just above
+each card. Answer it once the card has appeared, or press Enter to see it again.
 
 ## Mixed tees
 At a course with two or more tees, answer the tee question with the whole word `each`, and it asks for
@@ -106,8 +113,9 @@ handicap. Then the refusal says that:
 At a terminal the question is asked again. In a pipe there's no card, and the exit code is 1.
 
 ## The course file
-It's CSV, with a row for each tee and the stroke indexes of holes 1 to 18 in one cell. The courses in
-courses.csv are made up, so replace them with your own.
+The file is CSV, with a row for each tee and the stroke indexes of holes 1 to 18 in one cell. Other
+columns and empty rows are ignored. The courses in courses.csv are made up, so replace them with your
+own.
 
     course,tee,rating,slope,par,stroke indexes
     Heatherdown Links,White,72.4,131,72,7 3 15 1 11 17 5 13 9 8 16 2 12 6 18 4 14 10
@@ -123,62 +131,64 @@ courses.csv are made up, so replace them with your own.
   back, starting at stroke index 18. If everyone is plus, it's played off the one nearest scratch.
 
 ## What's proved, and what's tested
-Proved, for any players and tees within the ranges in NOTES.md:
-- Working out the handicaps and strokes never crashes.
-- Course handicaps, strokes for par and playing handicaps follow the formulas above, for each player's
-  own tee. That the allowances are 100% and 90% is only tested.
-- The strokes between any two players, counting those given back, add up exactly to the difference in
-  their playing handicaps.
-- The match is played off the lowest player if nobody is plus, off scratch if only some are, and off
-  the one nearest scratch if everyone is. Nobody receives or gives back more than their own playing
-  handicap.
-- On a player's row, no hole has more than one stroke more than another. On every card, the strokes
-  between any two players, counting those given back, are as evenly spread. With `each`, that's checked
-  every time, and no card is made if it fails.
-- Strokes are received in the order of the match's stroke indexes, or with `each`, of the player's own
-  tee's. Only a plus playing handicap gives any back, in reverse order.
-- Whichever list is used, a player's playing handicap and total of strokes are the same.
-- Whatever their tees, a player with a lower playing handicap never gets more strokes on a hole than
-  one with a higher. For a fourball with `each`, that's checked every time, and no card is made if it
-  fails.
-- On the same tee, a player with a better index never gets more strokes on a hole than one with a worse.
-- With the same tees and stroke indexes, the order of the players never changes anyone's strokes.
-- A list of stroke indexes is accepted exactly when it uses each number from 1 to 18 once, and no tee
-  can exist without such a list.
+The arithmetic of handicaps and strokes is proved, and so is the way that an answer leads to a course,
+a tee and a list of stroke indexes. Reading your input and printing the card are only tested. To check
+it all, run `stet prove --thorough` and `stet test --thorough --scripts`.
 
-Proved, for any names and any answer:
-- A course or tee is picked only if its whole name was entered, the search found no other, or it was
-  chosen in a menu. If the search finds just one, it's picked without a menu.
-- A menu is given every name that the search found, and no other.
-- A card is made for the course that was picked. Each player's tee is one that was picked at that
-  course, for everyone or for that player.
-- Where `each` is offered, the whole word is always understood, unless a tee has that name. No other
-  answer is taken for it.
-- The stroke indexes come from the tees in play. If those have one list, nothing is asked. If not, it's
-  the list of the tee that was picked from among them, or each player's own if the answer was `each`.
-- `each` is refused for the stroke indexes only if the strokes between two players would be uneven.
-- An earlier index is offered to Tab only if it adds to the end of what's typed. That the index question
-  uses this rule, and what the line editor then does, are only tested.
+### The handicaps and strokes are proved
+These proofs hold for any players and tees within the ranges in NOTES.md. As the program runs, it checks
+that each number is in its range, and that a match has two or four players to suit its format.
 
+Working out a match never crashes. Course handicaps, strokes for par and playing handicaps follow the
+formulas above, for each player's own tee, and the match is played off the handicap that's given there.
+That the allowances are 100% and 90% is only tested.
+
+The strokes between any two players, counting those given back, add up exactly to the difference in
+their playing handicaps. Nobody receives or gives back more than their own playing handicap. Whichever
+list of stroke indexes is used, a player's playing handicap and total are the same. With the same tees
+and list, the order of the players never changes anyone's strokes.
+
+Strokes are received in the order of the match's list, or with `each`, of the player's own tee's. Only
+a plus playing handicap gives any back, and in reverse order. A list is accepted exactly when it uses
+each number from 1 to 18 once, and no tee can exist without such a list.
+
+On a player's row, no hole has more than one stroke more than another, and the strokes between any two
+players are as evenly spread. A lower playing handicap never gets more strokes on a hole than a higher
+one, whatever their tees, and on the same tee nor does a better index. With `each`, the even spread
+between two players and the order of a fourball's playing handicaps hold because they're checked every
+time, and no card is made if they fail. `each` is refused only if the strokes would be uneven.
+
+### What an answer picks is proved
+These proofs hold for any names and any answer.
+
+A course or tee is picked only if its whole name was entered, the search found no other, or it was
+chosen in a menu. If the search finds just one name, it's picked without a menu, and a menu is given
+every name that the search found and no other. Where `each` is offered, the whole word is always
+understood unless a tee has that name, and no other answer is taken for it.
+
+A card is made for the course that was picked, and each player's tee is one that was picked at that
+course, for everyone or for that player. If the tees in play have one list of stroke indexes, it's used
+and nothing is asked. If not, the list is that of the tee that was picked from among them, or each
+player's own if the answer was `each`.
+
+An earlier index is offered to Tab only if it adds to the end of what's typed. That the index question
+uses this rule, and what the line editor then does, are only tested.
+
+### The rest is only tested
 No proof covers reading the course file or a typed index, wording the questions, or printing the card.
 Nor is it proved that the search finds the right names, that the same name is always recognized, or
 that typing and the menus work.
 
-Only tested:
-- The search finds every name that fits. It's compared with a plain version, on generated names.
-- Names that differ only in spacing, apostrophes or invisible characters are the same, and a name of only
-  accents and blanks is refused. Every such character is tried.
-- Other columns and empty rows in the course file are ignored, wherever generated files put them.
-- Thousands of piped matches, or of courses or tees, take only seconds.
-- The card shows what was worked out. Every name, number and mark on generated cards is read back.
-- Right-to-left names move nothing else. Generated cards are laid out by a model of Unicode's rules.
-- The card is for the players, course, tees and stroke indexes that were entered, with allowances of
-  100% and 90%, and lists each tee once. Whole runs on generated course files, with one tee, with mixed
-  tees and with each tee's stroke indexes, are compared with cards that are worked out a second, slower
-  way.
-- Bad files and answers are refused, and Tab, the menus, Ctrl-C, Ctrl-D and the exit codes work as
-  described. These are tried on fixed examples, with a simulated terminal for the keys.
-- A card that's piped to another program reaches the screen whole. That's tried at a real terminal.
+Whole runs on generated course files are compared with cards that are worked out a second, slower way,
+with one tee, with mixed tees and with each tee's stroke indexes. That checks that the card is for what
+was entered, and lists each tee once. Every name, number and mark on generated cards is read back, and
+a model of Unicode's rules checks that right-to-left names move nothing else.
 
-Checked as the program runs: each number is in its range when it's read, and a match has two or four
-players to suit its format.
+The search is compared with a plain version, on generated names. Every space, apostrophe, accent and
+invisible character is tried against the rules for names in NOTES.md. Generated course files have other
+columns and empty rows put anywhere in them.
+
+Bad files and answers, Tab, the menus, Ctrl-C, Ctrl-D and the exit codes are tried on examples, with a
+simulated terminal for the keys. A real terminal is used to check that a card that's piped to another
+program reaches the screen whole. The built program is also given thousands of matches, courses and
+tees, which take only seconds.
