@@ -154,9 +154,11 @@ each number from 1 to 18 once, and no tee can exist without such a list.
 
 On a player's row, no hole has more than one stroke more than another, and the strokes between any two
 players are as evenly spread. A lower playing handicap never gets more strokes on a hole than a higher
-one, whatever their tees, and on the same tee nor does a better index. With `each`, the even spread
-between two players and the order of a fourball's playing handicaps hold because they're checked every
-time, and no card is made if they fail. `each` is refused only if the strokes would be uneven.
+one, whatever their tees. On the same tee, a better index never gets more than a worse one.
+
+With `each`, two of those rules hold only because they're checked every time, and no card is made if one
+fails: that the strokes between two players are even, and that in a fourball a lower playing handicap
+never gets more. It's proved that `each` is refused only if the strokes would be uneven.
 
 ### What an answer picks is proved
 These proofs hold for any names and any answer.
